@@ -1,0 +1,175 @@
+// Reads a shortcut in any of the usual notations. The result says what was written, and doesn't yet
+// depend on a platform or a layout.
+import unicode
+
+// `mod` is Cmd on a Mac and Ctrl elsewhere. `super` is the key that a Mac calls Cmd and a PC calls
+// Win, while `cmd` and `win` only mean it on a keyboard that has a key of that name.
+pub type Modifier = ctrl | alt | shift | alt_gr | super | cmd | win | mod
+
+// The keys that are the same on every layout. The aliases are in lower case.
+pub table NamedKey | label: Str  | mac_label: Str | aliases: Str {
+  enter            | "Enter"     | "↩"            | "return ret cr ⏎"
+  escape           | "Esc"       | "⎋"            | "escape"
+  tab              | "Tab"       | "⇥"            | ""
+  space            | "Space"     | "Space"        | "spc spacebar ␣"
+  backspace        | "Backspace" | "⌫"            | "bs bksp"
+  delete           | "Delete"    | "⌦"            | "del"
+  insert           | "Insert"    | "Insert"       | "ins"
+  home             | "Home"      | "↖"            | ""
+  end              | "End"       | "↘"            | ""
+  page_up          | "PageUp"    | "⇞"            | "pgup prior"
+  page_down        | "PageDown"  | "⇟"            | "pgdn pgdown next"
+  left             | "Left"      | "←"            | "arrowleft leftarrow"
+  right            | "Right"     | "→"            | "arrowright rightarrow"
+  up               | "Up"        | "↑"            | "arrowup uparrow"
+  down             | "Down"      | "↓"            | "arrowdown downarrow"
+}
+
+pub type FunctionNumber = Int where 1 <= it <= 24
+pub type FixedKey = named(NamedKey) | function(FunctionNumber)
+
+pub type WrittenKey =
+  | fixed(FixedKey)
+  | symbol(Char)    // whichever key types this, which is in lower case if it's a letter
+  | position(Text)  // the key that has this name in the layout's table, as in [KeyZ]
+
+// One press, as it was written.
+pub data Stroke { modifiers: List<Modifier>, key: WrittenKey }
+
+pub type SyntaxError = no_key | unknown_key(Text) | ambiguous_del
+
+pub SyntaxError is Shown {
+  fn text(self) -> Text {
+    match self {
+      :no_key => "the shortcut is missing a key"
+      :unknown_key(word) => "\"{word}\" isn't a key, or modifiers followed by a key"
+      :ambiguous_del => "DEL is Backspace in Emacs and Delete elsewhere, so write one of those"
+    }
+  }
+}
+
+table modifier_word(lower_case: Str) -> Modifier? {
+  "ctrl" or "control" or "ctl" => :ctrl
+  "alt" or "option" or "opt"   => :alt
+  "shift"                      => :shift
+  "altgr" or "altgraph"        => :alt_gr
+  "super" or "meta"            => :super
+  "cmd" or "command"           => :cmd
+  "win" or "windows"           => :win
+  "mod" or "primary" or "cmdorctrl" or "commandorcontrol" => :mod
+  else                         => none
+}
+
+table emacs_prefix(prefix: Str) -> Modifier? {
+  "C-"         => :ctrl
+  "M-" or "A-" => :alt
+  "S-"         => :shift
+  "s-"         => :super
+  else         => none
+}
+
+table mac_glyph(glyph: Str) -> Modifier? {
+  "⌃"  => :ctrl
+  "⌥"  => :alt
+  "⇧"  => :shift
+  "⌘"  => :cmd
+  else => none
+}
+
+table symbol_word(lower_case: Str) -> Char? {
+  "plus"              => '+'
+  "minus"             => '-'
+  "equal" or "equals" => '='
+  "comma"             => ','
+  "period"            => '.'
+  "slash"             => '/'
+  "backslash"         => '\\'
+  "semicolon"         => ';'
+  else                => none
+}
+
+const letters = ascii_set_where(c => c is 'a'..='z' | 'A'..='Z')
+const blanks = ascii_set(" \t")
+
+// Reads presses that are separated by spaces, or by a comma and spaces.
+pub fn parse(text: Str) -> List<Stroke> {
+  claim if succeeds { result.size > 0 }
+
+  var strokes = List<Stroke>(), rest = text.trim()
+  loop {
+    var modifiers = List<Modifier>()
+    while leading_modifier(rest) is some((modifier, after)) {
+      modifiers.push(modifier)
+      rest = after
+    }
+
+    (word, after_word) = rest.cut_in(blanks)
+    is_last = after_word is none
+    key_name = if is_last or word == "," { word } else { word.trim_suffix(",") }
+    strokes.push(Stroke { modifiers, key: parse_key(key_name) })
+    rest = (after_word else return strokes).trim_start()
+  }
+}
+
+// Returns the modifier that the text starts with, and the text after it and its separator.
+fn leading_modifier(text: Str) -> (Modifier, Str)? {
+  if emacs_prefix(text.first_chars(2)) is some(modifier) { return (modifier, text[2..]) }
+
+  glyph = text.first_chars(1)
+  if mac_glyph(glyph) is some(modifier) {
+    // A glyph needs no separator, so the + is a separator in ⌘+K, and the key in ⌘+.
+    rest = text[glyph.size..]
+    if after_separator(rest) is some(more) and more.get(0) is some(next) and not blanks.has(next) {
+      return (modifier, more)
+    }
+
+    return (modifier, rest)
+  }
+
+  word_size = text.bytes.skip(0, letters)
+  modifier = try modifier_word(text[..word_size].lower_ascii())
+  rest = try after_separator(text[word_size..].trim_start())
+  (modifier, rest.trim_start())
+}
+
+fn after_separator(text: Str) -> Str? { text.strip_prefix("+") else text.strip_prefix("-") }
+
+fn parse_key(word: Str) -> WrittenKey {
+  if word.is_empty() { fail SyntaxError.no_key }
+  if word == "DEL" { fail SyntaxError.ambiguous_del }
+  if between(word, "[", "]") is some(name) and is_position_name(name) {
+    return if fixed_key(name) is some(key) { :fixed(key) } else { :position(name) }
+  }
+
+  name = between(word, "<", ">") else word  // Emacs writes <f5> and <return>.
+  if fixed_key(name) is some(key) { return :fixed(key) }
+  :symbol(symbol_word(name.lower_ascii()) else symbol(name) else fail SyntaxError.unknown_key(word))
+}
+
+fn between(word: Str, open: Str, close: Str) -> Str? {
+  (try word.strip_prefix(open)).strip_suffix(close)
+}
+
+// Says whether this can name a row of a layout's table.
+pub fn is_position_name(name: Str) -> Bool {
+  not name.is_empty() and name.bytes.all(c => c.is_letter() or c.is_digit() or c == '_')
+}
+
+pub fn fixed_key(name: Str) -> FixedKey? {
+  lower_case = name.lower_ascii()
+  for key in NamedKey.all {
+    is_label = name.equals_no_case_ascii(key.label) or name == key.mac_label
+    if is_label or key.aliases.words().any(alias => alias == lower_case) { return :named(key) }
+  }
+
+  number = try (try lower_case.strip_prefix("f")).parse_digits(10)
+  :function(try FunctionNumber.of(number))
+}
+
+// Reads one visible character. Shortcuts and layouts both come through here, so they agree whatever
+// the letter's case, and however its accent is encoded.
+pub fn symbol(text: Str) -> Char? {
+  [char] = unicode.nfc(text).char_list() else return none
+  if char.is_space() or not unicode.is_printable(char) { return none }
+  unicode.lower_char(char)
+}

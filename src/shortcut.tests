@@ -1,0 +1,53 @@
+fn stroke(modifiers: [Modifier], char: Char) -> Stroke { Stroke { modifiers, key: :symbol(char) } }
+
+test "each notation gives the same stroke" {
+  text = each("Ctrl+Shift+K", "C-S-k", "control-shift-k", "CTRL + SHIFT + K", "⌃⇧K", "⌃+⇧+K")
+  expect parse(text) == [stroke([:ctrl, :shift], 'k')]
+}
+
+test "Emacs's S is Shift, its s is Super, and its M is Alt" {
+  expect parse("S-s-M-s") == [stroke([:shift, :super, :alt], 's')]
+  expect parse("Meta+S") == [stroke([:super], 's')]
+}
+
+test "a separator can be the key" {
+  prefix = each("Cmd+", "Cmd-", "Cmd + ", "⌘")
+  key = each('+', '-', ',', '[', '<')
+  expect parse("{prefix}{key}") == [stroke([:cmd], key)]
+  expect parse("{prefix}{key} {key}") == [stroke([:cmd], key), stroke([], key)]
+}
+
+test "presses are separated by spaces or a comma" {
+  text = each("Ctrl+K Ctrl+C", "Ctrl+K, Ctrl+C", " C-k \t C-c ", "Ctrl + K, Ctrl + C")
+  expect parse(text) == [stroke([:ctrl], 'k'), stroke([:ctrl], 'c')]
+  expect parse("Ctrl+,, g") == [stroke([:ctrl], ','), stroke([], 'g')]
+}
+
+test "keys have aliases" {
+  expect parse_key(each("Enter", "RET", "<return>", "↩", "[Enter]")) == :fixed(:named(:enter))
+  expect parse_key(each("Del", "delete", "⌦")) == :fixed(:named(:delete))
+  expect parse_key(each("F12", "<f12>")) == :fixed(:function(12))
+  expect parse_key(each("Plus", "+")) == :symbol('+')
+  expect parse_key(each("ö", "Ö", "o\u{308}")) == :symbol('ö')
+  expect parse_key("F") == :symbol('f')
+  expect parse_key("[KeyZ]") == :position("KeyZ")
+}
+
+test "no two named keys share a name" {
+  key = each(NamedKey.all)
+  for name in [key.label, key.mac_label] { expect fixed_key(name) == :named(key) }
+  for alias in key.aliases.words() { expect fixed_key(alias) == :named(key) }
+}
+
+test "what isn't a shortcut is refused" {
+  expect parse(each("", "Ctrl+", "C-", "⌘", "⌘ K", "g Shift+")) fails :no_key
+  expect parse("M-DEL") fails :ambiguous_del
+  expect parse("Ctrl+Shift") fails :unknown_key("Shift")
+  expect parse("Ctrl+K+Shift") fails :unknown_key("K+Shift")
+  word = each("Crtl+K", "c-k", "F0", "F25", "K,", "[]", "<>", "\u{1b}", "\u{a0}", "\u{200b}")
+  expect parse(word) fails :unknown_key(_)
+}
+
+test "any text is read or refused" (text: Text) {
+  _ = parse(text) catch _ { return }
+}
