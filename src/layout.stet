@@ -1,0 +1,91 @@
+// A keyboard layout: a table with a row for each key, and the symbols that the key types.
+import ./shortcut
+import ./source { Invalid, Mistake }
+
+// The table's columns, from the easiest to press to the hardest.
+pub table Level | needs_shift: Bool | needs_alt_gr: Bool {
+  plain         | false             | false
+  shift         | true              | false
+  alt_gr        | false             | true
+  shift_alt_gr  | true              | true
+}
+
+// Letters are in lower case at every level, so a capital in a shortcut doesn't imply Shift.
+pub data Row { name: Text, symbols: [Char?; 4] }
+pub data Layout { rows: List<Row> }
+pub data Place { row: Size, level: Level }
+
+pub fn Row.symbol_at(self, level: Level) -> Char? { @symbols[Int(level)] }
+
+// Finds the easiest way to type a symbol. Of two keys that are as easy, the earlier one wins.
+pub fn Layout.find_symbol(self, symbol: Char) -> Place? {
+  claim if result is some(place) {
+    place.row < @rows.size and @rows[place.row].symbol_at(place.level) == symbol
+  }
+
+  // If any key types the symbol, it's found, and in a way that's no harder.
+  claim every row in @rows {
+    every level: Level {
+      if row.symbol_at(level) == symbol { result is some(place) and Int(place.level) <= Int(level) }
+    }
+  }
+
+  for level in Level.all {
+    if @rows.find_where(row => row.symbol_at(level) == symbol) is some(row) {
+      return Place { row, level }
+    }
+  }
+
+  none
+}
+
+pub fn Layout.find_name(self, name: Str) -> Size? {
+  @rows.find_where(row => row.name.equals_no_case_ascii(name))
+}
+
+type BadRow { message: Text }
+
+pub fn parse(text: Str) -> Layout {
+  var layout = Layout { rows: [] }, mistakes = List<Mistake>()
+  for line in source.lines(text) {
+    layout.add_row(line.text) catch e {
+      mistakes.push(Mistake { line: line.number, message: e.message })
+    }
+  }
+
+  if layout.rows.is_empty() and mistakes.is_empty() {
+    mistakes.push(Mistake { line: 1, message: "the layout has no keys" })
+  }
+
+  if not mistakes.is_empty() { fail Invalid { mistakes } }
+  layout
+}
+
+fn Layout.add_row(edit self, line: Str) {
+  words = line.words().list()
+  name = words[0]
+  cells = words[1..]
+  if not shortcut.is_position_name(name) {
+    fail BadRow { message: "a row starts with its key's name, such as KeyQ, and not \"{name}\"" }
+  }
+
+  // A row for such a key would give it two identities, and clashes between them would be missed.
+  if shortcut.fixed_key(name) is not none {
+    fail BadRow { message: "{name} is the same on every layout, so leave it out" }
+  }
+
+  if @find_name(name) is not none { fail BadRow { message: "{name} already has a row" } }
+
+  var row = Row { name, symbols: [none; 4] }
+  if cells.size > row.symbols.size {
+    fail BadRow { message: "a key has at most 4 symbols: plain, Shift, AltGr and Shift+AltGr" }
+  }
+
+  for column, cell in cells {
+    if cell == "none" { continue }
+    row.symbols[column] = shortcut.symbol(cell)
+      else fail BadRow { message: "\"{cell}\" isn't one visible character, or \"none\"" }
+  }
+
+  @rows.push(row)
+}

@@ -1,0 +1,51 @@
+import ./samples
+
+fn Layout.way_to_type(self, symbol: Char) -> Text {
+  place = @find_symbol(symbol) else return "no way"
+  "{@rows[place.row].name} {place.level.name}"
+}
+
+fn mistakes_in(text: Str) -> List<Text> {
+  _ = parse(text) catch e { return e.mistakes.map(it => "{it.line}: {it.message}") }
+  []
+}
+
+test "a symbol is found at its key and level" {
+  expect samples.us().way_to_type('?') == "Slash shift"
+  expect samples.german().way_to_type('z') == "KeyY plain"
+  expect samples.german().way_to_type('[') == "Digit8 alt_gr"
+  expect samples.german().way_to_type('`') == "no way"
+  expect samples.french().way_to_type('1') == "Digit1 shift"
+}
+
+test "the easiest way wins, and then the earliest" {
+  layout = parse("A , <\nB <\nC <\nD none none none !")
+  expect layout.way_to_type('<') == "B plain"
+  expect layout.way_to_type('!') == "D shift_alt_gr"
+}
+
+test "the given layouts type all of ASCII, apart from their dead keys" {
+  for (layout, dead) in [(samples.us(), ""), (samples.german(), "^`"), (samples.french(), "`~")] {
+    for byte in u8(33)..=126 {
+      expect (layout.find_symbol(Char(byte.lower_ascii())) is none) == dead.has(byte)
+    }
+  }
+}
+
+test "a key is found by its name in any case, even if it types nothing" {
+  expect parse("KeyQ q Q\nNumpadAdd").find_name("numpadadd") == 1
+  expect parse("KeyQ q Q").find_name("KeyW") is none
+}
+
+test "every mistake is reported with its line" {
+  expect mistakes_in("KeyQ q Q\nkeyq a\n; :\nSpace _\nKeyW w W a b c\nKeyE ee") == [
+    "2: keyq already has a row",
+    "3: a row starts with its key's name, such as KeyQ, and not \";\"",
+    "4: Space is the same on every layout, so leave it out",
+    "5: a key has at most 4 symbols: plain, Shift, AltGr and Shift+AltGr",
+    "6: \"ee\" isn't one visible character, or \"none\"",
+  ]
+  expect mistakes_in("# nothing") == ["1: the layout has no keys"]
+}
+
+test "any text is read or refused" (text: Text) { _ = mistakes_in(text) }

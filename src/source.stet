@@ -1,0 +1,25 @@
+// What the two input formats share: lines, comments, and mistakes that name their line.
+
+pub data Line { number: Int, text: Str }
+pub data Mistake { line: Int, message: Text }
+
+// A file is read to its end before it's refused, so that one run shows every mistake.
+pub data Invalid { mistakes: List<Mistake> }
+
+// Returns the lines that aren't blank or comments. A comment is a whole line, since # is also a
+// key.
+pub fn lines(text: Str) -> List<Line> {
+  var kept = List<Line>()
+  for index, line in text.trim_prefix("\u{feff}").lines() {
+    trimmed = line.trim()
+    if trimmed.is_empty() or trimmed.starts_with("#") { continue }
+    kept.push(Line { number: index + 1, text: trimmed })
+  }
+
+  kept
+}
+
+test "comments, blank lines and a byte-order mark are dropped, and the numbers stay" {
+  expect lines("\u{feff}# note\r\n\r\n  a # b \r\nc")
+    == [Line { number: 3, text: "a # b" }, Line { number: 4, text: "c" }]
+}
