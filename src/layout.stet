@@ -43,6 +43,10 @@ pub fn Layout.find_name(self, name: Str) -> Size? {
   @rows.find_where(row => row.name.equals_no_case_ascii(name))
 }
 
+pub fn Layout.uses_alt_gr(self) -> Bool {
+  @rows.any(row => row.symbol_at(:alt_gr) is not none or row.symbol_at(:shift_alt_gr) is not none)
+}
+
 type BadRow { message: Text }
 
 pub fn parse(text: Str) -> Layout {
