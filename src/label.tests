@@ -1,0 +1,65 @@
+import ./samples
+
+fn label_for(text: Str, platform: Platform, layout: Layout) -> Text {
+  of(press.resolve_all(shortcut.parse(text), platform, layout), platform, layout)
+}
+
+fn labels(text: Str, layout: Layout) -> Text {
+  Platform.all.map(platform => label_for(text, platform, layout)).join(" | ")
+}
+
+// Has keys that repeat another, type nothing, or type what the notation uses for something else.
+fn awkward_layout() -> Layout {
+  layout.parse("I ı I\nQuote i İ\nLess <\nLessAgain <\nDead none °\nArrow ↑\nLoop ⌘\nPlus +\nMu µ")
+}
+
+test "each platform has its own names and order" {
+  us = samples.us()
+  expect labels("S-C-k", us) == "⌃⇧K | Ctrl+Shift+K | Ctrl+Shift+K"
+  expect labels("Shift+Super+Alt+Ctrl+F5", us)
+    == "⌃⌥⇧⌘F5 | Win+Ctrl+Alt+Shift+F5 | Super+Ctrl+Alt+Shift+F5"
+  expect labels("Mod+k, RET", us) == "⌘K ↩ | Ctrl+K Enter | Ctrl+K Enter"
+}
+
+test "a label names the keys to press, and not the symbol" {
+  expect labels("Mod+?", samples.us()) == "⇧⌘/ | Ctrl+Shift+/ | Ctrl+Shift+/"
+  expect labels("Mod+?", samples.german()) == "⇧⌘ß | Ctrl+Shift+ß | Ctrl+Shift+ß"
+  expect labels("Mod+[", samples.german()) == "⌥⌘8 | Ctrl+Alt+8 | Ctrl+AltGr+8"
+}
+
+test "a key is named by its position if its symbol would mislead" {
+  expect label_for("ı i [LessAgain] ° [Arrow] [Loop] µ", :linux, awkward_layout())
+    == "ı I [LessAgain] Shift+[Dead] [Arrow] [Loop] µ"
+}
+
+fn every_key(layout: Layout, platform: Platform) -> List<PhysicalKey> {
+  var keys = List<PhysicalKey>()
+  for row in 0..layout.rows.size { keys.push(:row(row)) }
+  for number in 1..=24 { keys.push(:fixed(:function(number))) }
+  for named in shortcut.NamedKey.all {
+    if named != :insert or platform != :mac { keys.push(:fixed(:named(named))) }
+  }
+
+  keys
+}
+
+test "every label reads back as its own presses" {
+  platform = each(Platform.all)
+  layout = each(samples.us(), samples.german(), samples.french(), awkward_layout())
+  has_alt_gr = platform == :linux and layout.uses_alt_gr()
+  for bits in 0..if has_alt_gr { 32 } else { 16 } {
+    held = Held {
+      ctrl: (bits & 1) != 0,
+      alt: (bits & 2) != 0,
+      shift: (bits & 4) != 0,
+      super: (bits & 8) != 0,
+      alt_gr: (bits & 16) != 0,
+    }
+
+    for key in every_key(layout, platform) {
+      twice = [Press { held, key }, Press { held, key }]
+      label = of(twice, platform, layout)
+      expect press.resolve_all(shortcut.parse(label), platform, layout) == twice
+    }
+  }
+}
