@@ -1,0 +1,103 @@
+// Reads an application's screens and bindings. README.md describes the format.
+import ./press { Platform }
+import ./screens { Screens }
+import ./shortcut { Stroke }
+import ./source { Invalid, Line, Mistake }
+
+// Where the bindings under one heading apply.
+pub data Scope { screens: List<Text>, platforms: List<Platform> }
+
+// `written` is the shortcut as its author spelled it.
+pub data Binding { line: Int, action: Text, written: Text, strokes: List<Stroke>, scope: Scope }
+pub data Keymap { screens: Screens, bindings: List<Binding> }
+
+type Reader { keymap: Keymap, declared: Set<Text>, scope: Scope }
+type BadLine { message: Text }
+
+pub fn parse(text: Str) -> Keymap {
+  var reader = Reader {
+    keymap: Keymap { screens: Screens.new(), bindings: [] },
+    declared: Set.of<Text>([screens.global]),
+    scope: Scope { screens: [screens.global], platforms: Platform.all },
+  }
+
+  var mistakes = List<Mistake>()
+  for line in source.lines(text) {
+    reader.read_line(line) catch e {
+      mistakes.push(Mistake { line: line.number, message: e.message })
+    }
+  }
+
+  if not mistakes.is_empty() { fail Invalid { mistakes } }
+  reader.keymap
+}
+
+fn Reader.read_line(edit self, line: Line) {
+  if line.text.cut('=') is (action, some(written)) {
+    @add_binding(line.number, action.trim(), written.trim())
+  } else if line.text.strip_prefix("[") is some(heading) {
+    @scope = @read_heading(heading)
+  } else if line.text.strip_prefix("screens:") is some(list) {
+    @declared.extend(names_in(list))
+  } else if line.text.strip_prefix("together:") is some(list) {
+    group = @screens_in(list)
+    if group.size < 2 {
+      fail BadLine { message: "\"together:\" needs at least two screens" }
+    }
+
+    @keymap.screens.allow_together(group)
+  } else {
+    fail BadLine { message: `expected "ACTION = SHORTCUT", "[SCREEN]", "screens:" or "together:"` }
+  }
+}
+
+fn Reader.add_binding(edit self, line: Int, action: Str, written: Str) {
+  if action.is_empty() {
+    fail BadLine { message: "the action needs a name before the =" }
+  }
+
+  strokes = shortcut.parse(written) catch e { fail BadLine { message: e.text() } }
+  @keymap.bindings.push(Binding { line, action, written, strokes, scope: @scope })
+}
+
+// Reads what follows the [ in "[editor, find]" or "[editor] on windows, linux".
+fn Reader.read_heading(self, heading: Str) -> Scope {
+  (list, some(rest)) = heading.cut(']') else fail BadLine { message: "the heading has no ]" }
+  names = @screens_in(list)
+  if names.is_empty() { fail BadLine { message: "the heading names no screen" } }
+
+  words = names_in(rest)
+  if words.is_empty() { return Scope { screens: names, platforms: Platform.all } }
+  if words[0] != "on" or words.size == 1 {
+    fail BadLine { message: `only platforms can follow a heading, as in "on windows, linux"` }
+  }
+
+  Scope { screens: names, platforms: words[1..].map(word => platform_named(word)) }
+}
+
+fn platform_named(name: Str) -> Platform {
+  Platform.from_name(name.lower_ascii())
+    else fail BadLine { message: "\"{name}\" isn't a platform: write mac, windows or linux" }
+}
+
+// A screen has to be declared, or a misspelled one would be a new screen that clashes with nothing.
+fn Reader.screens_in(self, list: Str) -> List<Text> {
+  names = names_in(list)
+  if names.first_where(name => not @declared.has(name)) is some(unknown) {
+    fail BadLine { message: "\"{unknown}\" isn't in a \"screens:\" line above" }
+  }
+
+  names
+}
+
+const name_separators = ascii_set(", \t")
+
+// Splits a list at commas and spaces, and drops repeats.
+fn names_in(list: Str) -> List<Text> {
+  var names = Set<Text>()
+  for name in list.split_in(name_separators) {
+    if not name.is_empty() { names.add(name) }
+  }
+
+  names.into_list()
+}

@@ -1,0 +1,65 @@
+fn mistakes_in(text: Str) -> List<Text> {
+  _ = parse(text) catch e { return e.mistakes.map(it => "{it.line}: {it.message}") }
+  []
+}
+
+test "a binding gets the screens and platforms of the heading above it" {
+  keymap = parse("""
+    screens: editor, find
+    Quit = Mod+Q
+    [editor find] on Windows, linux
+    Zoom in = Ctrl+=
+    # The next heading ends that limit on platforms.
+    [find]
+    [beta] Tags = g #
+    """)
+  expect keymap.bindings.map(it => "{it.line}|{it.action}|{it.written}")
+    == ["2|Quit|Mod+Q", "4|Zoom in|Ctrl+=", "7|[beta] Tags|g #"]
+  expect keymap.bindings.map(it => it.scope) == [
+    Scope { screens: ["global"], platforms: Platform.all },
+    Scope { screens: ["editor", "find"], platforms: [:windows, :linux] },
+    Scope { screens: ["find"], platforms: Platform.all },
+  ]
+}
+
+test "screens are apart unless a line puts them together" {
+  keymap = parse("screens: a, b\nscreens: c\ntogether: a, c")
+  expect keymap.screens.can_be_together("c", "a")
+  expect not keymap.screens.can_be_together("b", each("a", "c"))
+}
+
+test "every mistake is reported with its line" {
+  text = """
+    screens: editor
+    [edtor]
+    [editor
+    []
+    [editor] mac
+    [editor] on
+    [editor] on amiga
+    together: editor, editor
+    together: editor, find
+    = Ctrl+K
+    Save =
+    Save = Crtl+S
+    Save = M-DEL
+    Save Ctrl+S
+    """
+  expect mistakes_in(text) == [
+    `2: "edtor" isn't in a "screens:" line above`,
+    `3: the heading has no ]`,
+    `4: the heading names no screen`,
+    `5: only platforms can follow a heading, as in "on windows, linux"`,
+    `6: only platforms can follow a heading, as in "on windows, linux"`,
+    `7: "amiga" isn't a platform: write mac, windows or linux`,
+    `8: "together:" needs at least two screens`,
+    `9: "find" isn't in a "screens:" line above`,
+    `10: the action needs a name before the =`,
+    `11: the shortcut is missing a key`,
+    `12: "Crtl+S" isn't a key, or modifiers followed by a key`,
+    `13: DEL is Backspace in Emacs and Delete elsewhere, so write one of those`,
+    `14: expected "ACTION = SHORTCUT", "[SCREEN]", "screens:" or "together:"`,
+  ]
+}
+
+test "any text is read or refused" (text: Text) { _ = mistakes_in(text) }
