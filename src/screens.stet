@@ -48,6 +48,10 @@ spec fn is_member(groups_of: Map<Text, Set<Int>>, screen: Text, group: Int) -> B
 }
 
 pub fn Screens.overlap(self, these: [Text], those: [Text]) -> Bool {
+  claim result == any a in these {
+    any b in those { @can_be_together(a, b) }
+  }
+
   these.any(a => those.any(b => @can_be_together(a, b)))
 }
 
