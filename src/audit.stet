@@ -1,18 +1,66 @@
-// Works out what each binding comes to on one platform.
+// Works out what each binding comes to on one platform, and which of them conflict there.
+import ./conflict { Conflict, Entry }
 import ./keymap { Binding, Keymap }
 import ./layout { Layout }
 import ./press { Obstacle, Platform, Press }
 
 pub type Resolution = keys(List<Press>) | impossible(Obstacle) | other_platform
 
-// There's a resolution for each binding, in the keymap's order.
-pub data Audit { platform: Platform, resolutions: List<Resolution> }
+// There's a resolution for each binding, in the keymap's order, and conflicts name those positions.
+pub data Audit { platform: Platform, resolutions: List<Resolution>, conflicts: Set<Conflict> }
 
 pub fn run(keymap: Keymap, platform: Platform, layout: Layout) -> Audit {
-  Audit { platform, resolutions: keymap.bindings.map(it => resolve(it, platform, layout)) }
+  claim result.resolutions.size == keymap.bindings.size
+
+  // Nobody is surprised: if two bindings can be live at once and no conflict names them, then some
+  // press tells them apart before either is complete.
+  claim every i in 0..keymap.bindings.size {
+    every j in 0..i {
+      if result.resolutions[i] is :keys(a)
+          and result.resolutions[j] is :keys(b)
+          and a.size > 0
+          and b.size > 0
+          and can_meet(keymap, i, j)
+          and not result.conflicts.has(Conflict { kind: :clash, first: j, second: i })
+          and not result.conflicts.has(Conflict { kind: :hides, first: j, second: i })
+          and not result.conflicts.has(Conflict { kind: :hides, first: i, second: j }) {
+        a[..min(a.size, b.size)] != b[..min(a.size, b.size)]
+      }
+    }
+  }
+
+  // There are no false alarms about screens or platforms.
+  claim every found in result.conflicts {
+    found.first != found.second
+      and 0 <= found.first < keymap.bindings.size
+      and 0 <= found.second < keymap.bindings.size
+      and can_meet(keymap, found.first, found.second)
+      and keymap.bindings[found.first].scope.platforms.has(platform)
+      and keymap.bindings[found.second].scope.platforms.has(platform)
+  }
+
+  resolutions = keymap.bindings.map(binding => resolve(binding, platform, layout))
+  entries = List.filled_by(resolutions.size, at => Entry {
+    presses: resolutions[at].presses(),
+    screens: keymap.bindings[at].scope.screens,
+  })
+
+  Audit { platform, resolutions, conflicts: conflict.find(entries, keymap.screens) }
+}
+
+spec fn can_meet(keymap: Keymap, i: Int, j: Int) -> Bool {
+  any a in keymap.bindings[i].scope.screens {
+    any b in keymap.bindings[j].scope.screens { keymap.screens.can_be_together(a, b) }
+  }
 }
 
 fn resolve(binding: Binding, platform: Platform, layout: Layout) -> Resolution {
+  claim (result is :other_platform) == not binding.scope.platforms.has(platform)
+
   if not binding.scope.platforms.has(platform) { return :other_platform }
   :keys(press.resolve_all(binding.strokes, platform, layout) catch e { return :impossible(e) })
+}
+
+fn Resolution.presses(self) -> List<Press> {
+  if self is :keys(presses) { presses } else { [] }
 }

@@ -6,13 +6,15 @@ import ./audit
 import ./keymap
 import ./layout
 import ./press { Platform }
-import ./report
+import ./report { Report }
 import ./source
 
+const found_problems: u8 = 1
 const bad_input: u8 = 2
 const lost_output: u8 = 3
 
-// Prints menu labels for an application's shortcuts.
+// Prints menu labels for an application's shortcuts, and lists those that clash or can't be
+// reached.
 data Options {
   keymap: cli.File,           // the screens and the bindings
   layout: cli.File,           // the table of what each key types
@@ -49,9 +51,16 @@ fn main() -> u8 {
   (some(app), some(keyboard)) = loaded else return bad_input
 
   audits = options.chosen_platforms().map(platform => audit.run(app, platform, keyboard))
-  io.with_stdout(add => add(report.labels(app.bindings, audits, keyboard))) catch e {
+  findings = Report { file_name: options.keymap.text(), keymap: app, layout: keyboard, audits }
+  problems = findings.problems()
+  io.with_stdout(add => {
+    add(findings.labels())
+    add("\n")
+    for problem in problems { add(findings.describe(problem)) }
+    add(report.summary(problems))
+  }) catch e {
     return io.report(lost_output, "shortcuts: the output is incomplete: {e}")
   }
 
-  0
+  if problems.is_empty() { 0 } else { found_problems }
 }

@@ -21,6 +21,8 @@ test "each binding gets a label for each platform" with scenarios {
         Help     global        ⇧⌘/  Ctrl+Shift+/   Ctrl+Shift+/
         Comment  editor, find  n/a  Ctrl+K Ctrl+C  Ctrl+K Ctrl+C
 
+        No problems found.
+
         """,
     }
   })
@@ -56,5 +58,93 @@ test "a file that's missing or isn't text is refused" with scenarios {
     write_file("binary", [0xff, 0xfe])
     expect run_command("binary -l keys").exit_code == 2
     expect run_command("app").exit_code == 2
+  })
+}
+
+// Checks all that's printed after the table of labels.
+fn expect_problems(keymap_text: Str, expected: Str) {
+  with_keymap(keymap_text, () => {
+    result = run_command("app -l keys")
+    expect result.stdout.cut_text("\n\n").1 == expected + "\n"
+    expect result.exit_code == 1 and result.stderr == ""
+  })
+}
+
+test "a clash is reported once, with the platforms that have it" with scenarios {
+  expect_problems(
+    "Help = Mod+?\nSearch = S-C-/\nAbout = Shift+Mod+/",
+    """
+      app:1: "Help" (Mod+?) clashes with "Search" (S-C-/) at line 2
+          on every screen: Ctrl+Shift+/ on Windows and Linux
+      app:1: "Help" (Mod+?) clashes with "About" (Shift+Mod+/) at line 3
+          on every screen: ⇧⌘/ on Mac; Ctrl+Shift+/ on Windows and Linux
+      app:2: "Search" (S-C-/) clashes with "About" (Shift+Mod+/) at line 3
+          on every screen: Ctrl+Shift+/ on Windows and Linux
+      3 problems: 3 clashing, 0 hiding, 0 unreachable.
+      """,
+  )
+}
+
+test "a start hides its sequence, on screens that can be together" with scenarios {
+  text = """
+    screens: editor, find, settings
+    together: editor, find
+    [settings, editor] on linux
+    Comment = C-k C-c
+    [find]
+    Clear = C-k
+    [find, settings]
+    Undo = C-k C-c Q
+    [global]
+    Quit = C-k C-c Q Q
+    """
+  expect_problems(text, """
+    app:4: "Comment" (C-k C-c) hides "Undo" (C-k C-c Q) at line 8
+        in settings: Ctrl+K Ctrl+C on Linux
+    app:4: "Comment" (C-k C-c) hides "Quit" (C-k C-c Q Q) at line 10
+        in settings: Ctrl+K Ctrl+C on Linux
+    app:6: "Clear" (C-k) hides "Comment" (C-k C-c) at line 4
+        while find and editor are both active: Ctrl+K on Linux
+    app:6: "Clear" (C-k) hides "Undo" (C-k C-c Q) at line 8
+        in find: ⌃K on Mac; Ctrl+K on Windows and Linux
+    app:6: "Clear" (C-k) hides "Quit" (C-k C-c Q Q) at line 10
+        in find: ⌃K on Mac; Ctrl+K on Windows and Linux
+    app:8: "Undo" (C-k C-c Q) hides "Quit" (C-k C-c Q Q) at line 10
+        in find: ⌃K ⌃C Q on Mac; Ctrl+K Ctrl+C Q on Windows and Linux
+    6 problems: 0 clashing, 6 hiding, 0 unreachable.
+    """)
+}
+
+test "a binding that can't be pressed is reported with the reason" with scenarios {
+  expect_problems(
+    "A = Cmd+ö\nB = Win+K\nC = Ins\nD = K [KeyZ]",
+    """
+      app:1: "A" (Cmd+ö) can never be reached
+          on Mac: no key of this layout types ö
+      app:1: "A" (Cmd+ö) can never be reached
+          on Windows and Linux: there's no Cmd key (Mod is Cmd on a Mac and Ctrl elsewhere)
+      app:2: "B" (Win+K) can never be reached
+          on Mac: there's no Win key (Super is Cmd on a Mac and Win elsewhere)
+      app:3: "C" (Ins) can never be reached
+          on Mac: there's no Insert key
+      app:4: "D" (K [KeyZ]) can never be reached
+          on Mac, Windows and Linux: this layout has no key named KeyZ
+      5 problems: 0 clashing, 0 hiding, 5 unreachable.
+      """,
+  )
+}
+
+test "a problem on a platform that wasn't chosen doesn't count" with scenarios {
+  with_keymap("Copy = Mod+C\nCancel = Ctrl+C", () => {
+    expect run_command("app -l keys -p mac").exit_code == 0
+    expect run_command("app -l keys -p linux").exit_code == 1
+  })
+}
+
+test "control characters in a keymap don't reach the terminal" with scenarios {
+  with_keymap("A\u{1b}[2J = K\nB = K", () => {
+    expect not run_command("app -l keys").stdout.contains("\u{1b}")
+    write_file("app", "A = \u{1b}[2J")
+    expect not run_command("app -l keys").stderr.contains("\u{1b}")
   })
 }

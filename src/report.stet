@@ -1,29 +1,139 @@
 // Writes what the audits found, for a person to read.
+import printf
 import unicode
 import ./audit { Audit }
-import ./keymap { Binding }
+import ./conflict { Conflict }
+import ./keymap { Binding, Keymap }
 import ./label
 import ./layout { Layout }
+import ./press { Obstacle }
+import ./screens
+
+pub data Report { file_name: Str, keymap: read Keymap, layout: read Layout, audits: [Audit] }
+
+pub type Problem = conflict(Conflict) | unreachable(binding: Int, Obstacle)
 
 // Returns a table with a row for each binding, and a column for each platform.
-pub fn labels(bindings: [Binding], audits: [Audit], layout: Layout) -> Text {
+pub fn Report.labels(self) -> Text {
   var heading: List<Text> = ["Action", "Screens"]
-  for audit in audits { heading.push(audit.platform.title) }
+  for audit in @audits { heading.push(audit.platform.title) }
 
   var rows: List<List<Text>> = [heading]
-  for at, binding in bindings {
+  for at, binding in @keymap.bindings {
     var row: List<Text> = [binding.action, binding.scope.screens.join(", ")]
-    for audit in audits { row.push(label_in(audit, at, layout)) }
+    for audit in @audits { row.push(@label_in(audit, at)) }
     rows.push(row)
   }
 
   unicode.format_table(rows, [])
 }
 
-fn label_in(audit: Audit, binding: Int, layout: Layout) -> Text {
+fn Report.label_in(self, audit: Audit, binding: Int) -> Text {
   match audit.resolutions[binding] {
-    :keys(presses) => label.of(presses, audit.platform, layout)
+    :keys(presses) => label.of(presses, audit.platform, @layout)
     :impossible(_) => "(no keys)"
     :other_platform => "n/a"
   }
+}
+
+// Lists each problem once, however many platforms have it, in the keymap's order.
+pub fn Report.problems(self) -> List<Problem> {
+  var problems = Set<Problem>()
+  for audit in @audits {
+    for conflict in audit.conflicts { problems.add(:conflict(conflict)) }
+    for at, resolution in audit.resolutions {
+      if resolution is :impossible(obstacle) { problems.add(:unreachable(at, obstacle)) }
+    }
+  }
+
+  problems.into_list().sorted_by(problem => match problem {
+    :conflict(conflict) => (conflict.first, conflict.second)
+    :unreachable(binding, _) => (binding, binding)
+  })
+}
+
+// Returns two lines: which bindings have the problem, and then where and why.
+pub fn Report.describe(self, problem: Problem) -> Text {
+  (headline, detail) = match problem {
+    :conflict(conflict) => @describe_conflict(conflict)
+    :unreachable(binding, obstacle) => @describe_unreachable(binding, obstacle)
+  }
+
+  "{printf.replace_control_chars(headline)}\n    {printf.replace_control_chars(detail)}\n"
+}
+
+fn Report.describe_conflict(self, conflict: Conflict) -> (Text, Text) {
+  first = @keymap.bindings[conflict.first]
+  second = @keymap.bindings[conflict.second]
+  verb = match conflict.kind {
+    :clash => "clashes with"
+    :hides => "hides"
+  }
+
+  var platforms_by_label = Map<Text, List<Text>>()
+  for audit in @audits {
+    if not audit.conflicts.has(conflict) { continue }
+    platforms_by_label.get_or_insert(@label_in(audit, conflict.first), [])
+      .push(audit.platform.title)
+  }
+
+  keys = platforms_by_label.map((label, platforms) => "{label} on {listed(platforms)}").join("; ")
+  (
+    "{@introduce(first)} {verb} \"{second.action}\" ({second.written}) at line {second.line}",
+    "{@occasion(first.scope.screens, second.scope.screens)}: {keys}",
+  )
+}
+
+fn Report.describe_unreachable(self, binding: Int, obstacle: Obstacle) -> (Text, Text) {
+  var platforms = List<Text>()
+  for audit in @audits {
+    if audit.resolutions[binding] == :impossible(obstacle) { platforms.push(audit.platform.title) }
+  }
+
+  reason: Text = match obstacle {
+    :no_symbol(symbol) => "no key of this layout types {symbol}"
+    :no_position(name) => "this layout has no key named {name}"
+    :no_cmd_key => "there's no Cmd key (Mod is Cmd on a Mac and Ctrl elsewhere)"
+    :no_win_key => "there's no Win key (Super is Cmd on a Mac and Win elsewhere)"
+    :no_alt_gr_key => "this layout has no AltGr key"
+    :no_insert_key => "there's no Insert key"
+  }
+
+  (
+    "{@introduce(@keymap.bindings[binding])} can never be reached",
+    "on {listed(platforms)}: {reason}",
+  )
+}
+
+fn Report.introduce(self, binding: Binding) -> Text {
+  "{@file_name}:{binding.line}: \"{binding.action}\" ({binding.written})"
+}
+
+// Names one occasion on which both bindings are live, with as few screens as it can.
+fn Report.occasion(self, these: [Text], those: [Text]) -> Text {
+  if these.has(screens.global) and those.has(screens.global) { return "on every screen" }
+  if these.has(screens.global) { return "in {those[0]}" }
+  if those.has(screens.global) { return "in {these[0]}" }
+  if these.first_where(screen => those.has(screen)) is some(shared) { return "in {shared}" }
+  for a in these {
+    if those.first_where(b => @keymap.screens.can_be_together(a, b)) is some(b) {
+      return "while {a} and {b} are both active"
+    }
+  }
+
+  panic("the screens of a conflict can be active together")
+}
+
+// Joins one or more names, as in "Mac, Windows and Linux".
+fn listed(names: [Text]) -> Text {
+  last = names.size - 1
+  if last == 0 { names[0] } else { "{names[..last].join(", ")} and {names[last]}" }
+}
+
+pub fn summary(problems: [Problem]) -> Text {
+  if problems.is_empty() { return "No problems found.\n" }
+  clashes = problems.count(problem => problem is :conflict(Conflict { kind: :clash, .. }))
+  hidden = problems.count(problem => problem is :conflict(Conflict { kind: :hides, .. }))
+  unreachable = problems.count(problem => problem is :unreachable(_, _))
+  "{problems.size.with_noun("problem", "problems")}: {clashes} clashing, {hidden} hiding, {unreachable} unreachable.\n"
 }
