@@ -148,3 +148,78 @@ test "control characters in a keymap don't reach the terminal" with scenarios {
     expect not run_command("app -l keys").stderr.contains("\u{1b}")
   })
 }
+
+// The model's vocabulary: spellings, and the keys that they mean on `layout_table`, worked out by
+// hand. "" means that there are none.
+table Spelling | text: Str    | mac: Str       | windows: Str   | linux: Str {
+  portable     | "Mod+K"      | "cmd k"        | "ctrl k"       | "ctrl k"
+  emacs        | "C-k"        | "ctrl k"       | "ctrl k"       | "ctrl k"
+  glyph        | "⌘K"         | "cmd k"        | ""             | ""
+  symbol       | "Ctrl+?"     | "ctrl shift /" | "ctrl shift /" | "ctrl shift /"
+  shifted      | "S-C-/"      | "ctrl shift /" | "ctrl shift /" | "ctrl shift /"
+  third_level  | "@"          | "alt q"        | "ctrl alt q"   | "altgr q"
+  control_alt  | "Alt+Ctrl+Q" | "ctrl alt q"   | "ctrl alt q"   | "ctrl alt q"
+}
+
+// `states` has a digit for each state of the app in which the heading's bindings are live. In
+// state 1 screens a and b are active, in state 2 b and c are, and in state 3 only d is.
+table Heading | text: Str    | states: Str | is_mac_only: Bool {
+  global      | "[global]"   | "123"       | false
+  a           | "[a]"        | "1"         | false
+  b           | "[b]"        | "12"        | false
+  c           | "[c]"        | "2"         | false
+  c_and_d     | "[c, d]"     | "23"        | false
+  d_on_mac    | "[d] on mac" | "3"         | true
+}
+
+type Spellings = List<Spelling> where 1 <= it.size <= 3
+type Sample { heading: Heading, spellings: Spellings }
+type Samples = List<Sample> where it.size <= 12
+
+fn Sample.written(self) -> Text { @spellings.map(it => it.text).join(" ") }
+
+fn Sample.keys(self, platform: Str) -> List<Text> {
+  if @heading.is_mac_only and platform != "mac" { return [] }
+  @spellings.map(it => match platform {
+    "mac" => "{it.mac}"
+    "windows" => "{it.windows}"
+    else => "{it.linux}"
+  })
+}
+
+// Compares every two bindings, and returns the first line of each problem.
+fn model_problems(samples: [Sample], platform: Str) -> List<Text> {
+  var problems = List<Text>()
+  for i, a in samples {
+    start = "app:{5 + 2 * i}: \"n{i}\" ({a.written()})"
+    keys = a.keys(platform)
+    if keys.has("") { problems.push("{start} can never be reached") }
+    for j, b in samples {
+      others = b.keys(platform)
+      if keys.is_empty() or keys.has("") or others.has("") { continue }
+      if not a.heading.states.bytes.any(state => b.heading.states.has(state)) { continue }
+      end = "\"n{j}\" ({b.written()}) at line {5 + 2 * j}"
+      if keys == others and i < j { problems.push("{start} clashes with {end}") }
+      if keys != others and others.starts_with(keys) { problems.push("{start} hides {end}") }
+    }
+  }
+
+  problems
+}
+
+test "the problems match a simple model's" (samples: Samples) with scenarios {
+  var text = "screens: a, b, c, d\ntogether: a, b\ntogether: b, c\n"
+  for at, sample in samples {
+    text.add("{sample.heading.text}\nn{at} = {sample.written()}\n")
+  }
+
+  with_keymap(text, () => {
+    for platform in ["mac", "windows", "linux"] {
+      result = run_command("app -l keys -p {platform}")
+      expected = model_problems(samples, platform)
+      printed = result.stdout.lines().filter(line => line.starts_with("app:")).map(line => "{line}")
+      expect printed.sorted() == expected.sorted()
+      expect result.exit_code == if expected.is_empty() { 0 } else { 1 }
+    }
+  })
+}
