@@ -44,6 +44,11 @@ pub fn resolve(stroke: Stroke, platform: Platform, layout: Layout) -> Press {
     }
   }
 
+  // A symbol that the layout has can only be refused for a modifier that some keyboards lack.
+  claim if fails and stroke.key is :symbol(symbol) and layout.find_symbol(symbol) is not none {
+    stroke.modifiers.has(:cmd) or stroke.modifiers.has(:win) or stroke.modifiers.has(:alt_gr)
+  }
+
   written = stroke.modifiers
   if written.has(:cmd) and platform != :mac { fail Obstacle.no_cmd_key }
   if written.has(:win) and platform == :mac { fail Obstacle.no_win_key }
