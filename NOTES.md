@@ -8,6 +8,8 @@ SPEC.md is silent on these. Each says what the program does today.
 - **Does an inner screen's binding override a global one?** No. Screens have no priority, so that's a clash.
 - **Do two bindings with the same name and the same keys clash?** Yes, since two screens can each have a "Close" that does something different.
 - **What if two keys type the same symbol?** The shortcut gets the easiest one, and isn't checked against the other.
+- **Does a Mac get its own layout?** No, one table serves every platform in a run. Apple's non-US layouts put some symbols elsewhere, so audit those with their own table and `--platform mac`.
+- **Does a Latin letter fall back to its US position on a layout without it, such as Russian?** No, it's reported as unreachable. Bind the position, as in `Ctrl+[KeyC]`.
 
 ## Rules that must always hold
 1. The order in which I write the modifiers never changes what a shortcut is.
@@ -16,3 +18,14 @@ SPEC.md is silent on these. Each says what the program does today.
 4. I'm never told of a conflict between screens that can't be active together, or between keys that differ.
 5. Pressing what a menu label says gives the keys of its binding.
 6. A line that can't be understood is reported with its number, and never skipped.
+
+## Other rules
+- A Shift or AltGr that's both written and needed by the symbol counts once. So `Shift+/` is the same as `/` on a German layout, and on Windows so are `Ctrl+@` and `@`.
+- The easiest way to type a symbol is plain, then Shift, then AltGr, then both, and among equals the earliest row.
+- `DEL` in capitals is refused, since it's Backspace in Emacs and Delete elsewhere. `Del` is Delete.
+- A Mac has no Insert key. On Linux, a layout with no AltGr symbols has no AltGr key.
+- A label names the keys to press, so `Mod+?` is `Ctrl+Shift+/`. A key that types nothing by itself, or whose symbol would mean another key, is labeled by position.
+- A conflict is reported for each pair of bindings, once for all its platforms, with one example of the screens on which it happens.
+- A sequence that's hidden is reported as hidden, and not also as unreachable. A binding that has no keys conflicts with nothing.
+- If either file has a mistake, all the mistakes are listed and nothing is audited.
+- Screens' names are case-sensitive. The names of keys and platforms in the files aren't.
