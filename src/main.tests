@@ -1,7 +1,7 @@
 // These tests run the real main on a simulated machine.
 import server/scenarios { CommandResult, run_command, write_file }
 
-const layout_table = "KeyK k K\nKeyC c C\nKeyQ q Q @\nSlash / ?\n"
+const layout_table = "KeyK k K\nKeyC c C\nKeyE e E\nKeyQ q Q @\nSlash / ?\n"
 
 fn with_keymap(text: Str, scene: fn()) {
   scenarios.run(main, autostart: false, files: [("app", text), ("keys", layout_table)], scene)
@@ -146,6 +146,130 @@ test "control characters in a keymap don't reach the terminal" with scenarios {
     expect not run_command("app -l keys").stdout.contains("\u{1b}")
     write_file("app", "A = \u{1b}[2J")
     expect not run_command("app -l keys").stderr.contains("\u{1b}")
+  })
+}
+
+test "screens whose names share a word are different screens" with scenarios {
+  text = """
+    screens: message list, message view, global search
+    [message list]
+    Open = Enter
+    [message view]
+    Reply = Enter
+    [global search]
+    Search = Enter
+    """
+  with_keymap(text, () => {
+    expect run_command("app --layout keys") == CommandResult {
+      stdout: """
+        Action  Screens        Mac  Windows  Linux
+        Open    message list   ↩    Enter    Enter
+        Reply   message view   ↩    Enter    Enter
+        Search  global search  ↩    Enter    Enter
+
+        No problems found.
+
+        """,
+    }
+  })
+}
+
+test "screens are put together by their whole names" with scenarios {
+  text = """
+    screens: message list, message view, folder list
+    together: message list, folder list
+    [message list]
+    Archive = E
+    [message view]
+    Expand = E
+    [folder list]
+    Empty = e
+    """
+  with_keymap(text, () => {
+    expect run_command("app --layout keys --platform linux") == CommandResult {
+      exit_code: 1,
+      stdout: """
+        Action   Screens       Linux
+        Archive  message list  E
+        Expand   message view  E
+        Empty    folder list   E
+
+        app:4: "Archive" (E) clashes with "Empty" (e) at line 8
+            while message list and folder list are both active: E on Linux
+        1 problem: 1 clashing, 0 hiding, 0 unreachable.
+
+        """,
+    }
+  })
+}
+
+test "only the exact name global is always active" with scenarios {
+  text = """
+    screens: global search, search
+    [global search]
+    Clear = Mod+K
+    [search]
+    Keep = Mod+K
+    [global]
+    Comment = Mod+K Mod+C
+    """
+  with_keymap(text, () => {
+    expect run_command("app --layout keys --platform mac") == CommandResult {
+      exit_code: 1,
+      stdout: """
+        Action   Screens        Mac
+        Clear    global search  ⌘K
+        Keep     search         ⌘K
+        Comment  global         ⌘K ⌘C
+
+        app:3: "Clear" (Mod+K) hides "Comment" (Mod+K Mod+C) at line 7
+            in global search: ⌘K on Mac
+        app:5: "Keep" (Mod+K) hides "Comment" (Mod+K Mod+C) at line 7
+            in search: ⌘K on Mac
+        2 problems: 0 clashing, 2 hiding, 0 unreachable.
+
+        """,
+    }
+  })
+}
+
+test "a name is the same however it's spaced" with scenarios {
+  text = """
+    screens:  save   dialog ,print dialog,
+    [ save\tdialog, print  dialog, save dialog ] on windows linux
+    Help = Mod+?
+    [save dialog]
+    Search = C-S-/
+    """
+  with_keymap(text, () => {
+    expect run_command("app --layout keys") == CommandResult {
+      exit_code: 1,
+      stdout: """
+        Action  Screens                    Mac  Windows       Linux
+        Help    save dialog, print dialog  n/a  Ctrl+Shift+/  Ctrl+Shift+/
+        Search  save dialog                ⌃⇧/  Ctrl+Shift+/  Ctrl+Shift+/
+
+        app:3: "Help" (Mod+?) clashes with "Search" (C-S-/) at line 5
+            in save dialog: Ctrl+Shift+/ on Windows and Linux
+        1 problem: 1 clashing, 0 hiding, 0 unreachable.
+
+        """,
+    }
+  })
+}
+
+test "a name that wasn't declared whole is a mistake" with scenarios {
+  with_keymap("screens: message list\n[message]\nOpen = Enter\n", () => {
+    expect run_command("app --layout keys") == CommandResult {
+      exit_code: 2,
+      stderr: "app:2: \"message\" isn't in a \"screens:\" line above\n",
+    }
+
+    write_file("app", "screens: editor, find\n\ntogether: editor find\n[editor]\nOpen = Enter\n")
+    expect run_command("app --layout keys") == CommandResult {
+      exit_code: 2,
+      stderr: "app:3: \"editor find\" isn't in a \"screens:\" line above\n",
+    }
   })
 }
 
