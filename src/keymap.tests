@@ -62,4 +62,44 @@ test "every mistake is reported with its line" {
   ]
 }
 
+type Word = message | list | global
+
+table Gap | text: Str {
+  space   | " "
+  tab     | "\t"
+  run     | "  \t "
+}
+
+// A screen's name, and the blanks that one line puts between its words, and perhaps around them.
+type Words = List<Word> where 1 <= it.size <= 3
+type Spaced { words: Words, gap: Gap, is_padded: Bool }
+
+fn Spaced.name(self) -> Text { @words.map(word => word.name).join(" ") }
+
+fn Spaced.written(self) -> Text {
+  padding = if @is_padded { @gap.text } else { "" }
+  "{padding}{@words.map(word => word.name).join(@gap.text)}{padding}"
+}
+
+test "a name is accepted if it was declared whole, and only then" (
+  declared: List<Spaced>,
+  used: Spaced,
+) {
+  text = """
+    screens: other,{declared.map(it => it.written()).join(",")}
+    together:{used.written()},other
+    [{used.written()}]
+    Open = Enter
+    """
+  name = used.name()
+  if name == "global" or declared.any(it => it.words == used.words) {
+    keymap = parse(text)
+    expect keymap.bindings[0].scope.screens == [name]
+    expect keymap.screens.can_be_together(name, "other")
+  } else {
+    message = "\"{name}\" isn't in a \"screens:\" line above"
+    expect mistakes_in(text) == ["2: {message}", "3: {message}"]
+  }
+}
+
 test "any text is read or refused" (text: Text) { _ = mistakes_in(text) }

@@ -286,15 +286,18 @@ table Spelling | text: Str    | mac: Str       | windows: Str   | linux: Str {
 }
 
 // `states` has a digit for each state of the app in which the heading's bindings are live. In
-// state 1 screens a and b are active, in state 2 b and c are, and in state 3 only d is.
-table Heading | text: Str    | states: Str | is_mac_only: Bool {
-  global      | "[global]"   | "123"       | false
-  a           | "[a]"        | "1"         | false
-  b           | "[b]"        | "12"        | false
-  c           | "[c]"        | "2"         | false
-  c_and_d     | "[c, d]"     | "23"        | false
-  d_on_mac    | "[d] on mac" | "3"         | true
+// state 1 screens _a and _b are active, in state 2 _b and _c are, and in state 3 only _d is.
+table Heading | text: Str     | states: Str | is_mac_only: Bool {
+  global      | "[global]"    | "123"       | false
+  a           | "[_a]"        | "1"         | false
+  b           | "[_b]"        | "12"        | false
+  c           | "[_c]"        | "2"         | false
+  c_and_d     | "[_c, _d]"    | "23"        | false
+  d_on_mac    | "[_d] on mac" | "3"         | true
 }
+
+// Nothing else in a keymap or an answer has an underscore, so these are easy to rename.
+const model_screens: List<Text> = ["_a", "_b", "_c", "_d"]
 
 type Spellings = List<Spelling> where 1 <= it.size <= 3
 type Sample { heading: Heading, spellings: Spellings }
@@ -331,19 +334,100 @@ fn model_problems(samples: [Sample], platform: Str) -> List<Text> {
   problems
 }
 
-test "the problems match a simple model's" (samples: Samples) with scenarios {
-  var text = "screens: a, b, c, d\ntogether: a, b\ntogether: b, c\n"
+fn keymap_of(samples: [Sample]) -> Text {
+  var text = "screens: _a, _b, _c, _d\ntogether: _a, _b\ntogether: _b, _c\n"
   for at, sample in samples {
     text.add("{sample.heading.text}\nn{at} = {sample.written()}\n")
   }
 
-  with_keymap(text, () => {
+  text
+}
+
+test "the problems match a simple model's" (samples: Samples) with scenarios {
+  with_keymap(keymap_of(samples), () => {
     for platform in ["mac", "windows", "linux"] {
       result = run_command("app -l keys -p {platform}")
       expected = model_problems(samples, platform)
       printed = result.stdout.lines().filter(line => line.starts_with("app:")).map(line => "{line}")
       expect printed.sorted() == expected.sorted()
       expect result.exit_code == if expected.is_empty() { 0 } else { 1 }
+    }
+  })
+}
+
+// There are few words, so that names often share one, and some mean something else in a keymap.
+table Word | text: Str {
+  message  | "message"
+  capital  | "Message"
+  global   | "global"
+  on       | "on"
+  mac      | "mac"
+  keyword  | "together:"
+  comment  | "#é"
+}
+
+type Name = List<Word> where 1 <= it.size <= 4
+
+// Spells out a new name for each of the model's screens. One keeps its name if the new one is
+// taken.
+fn new_names(drawn: [Name; 4]) -> List<Text> {
+  var names = List<Text>()
+  for at, words in drawn {
+    name = words.map(word => word.text).join(" ")
+    names.push(if name == "global" or names.has(name) { model_screens[at] } else { name })
+  }
+
+  names
+}
+
+fn renamed(text: Str, names: [Text]) -> Text {
+  var changed: Text = text
+  for at, name in names { changed = changed.replace(model_screens[at], name) }
+  changed
+}
+
+// Takes an answer apart into the cells of its table, without their padding, and the lines below it.
+fn cells_and_problems(stdout: Str) -> (List<List<Text>>, Text) {
+  (labels, some(problems)) = stdout.cut_text("\n\n") else panic("an answer starts with a table")
+  cells = labels.lines().map(row => {
+    row.split_text("  ").filter(cell => not cell.is_empty()).map(cell => "{cell.trim()}")
+  })
+
+  (cells, problems)
+}
+
+test "renaming screens changes only their names" (samples: Samples, drawn: [Name; 4])
+    with scenarios {
+  names = new_names(drawn)
+  with_keymap(keymap_of(samples), () => {
+    before = run_command("app -l keys")
+    write_file("app", renamed(keymap_of(samples), names))
+    after = run_command("app -l keys")
+    expect after.exit_code == before.exit_code and after.stderr == ""
+    expect cells_and_problems(after.stdout) == cells_and_problems(renamed(before.stdout, names))
+  })
+}
+
+// Lists the screens that an answer names, in its table and in its problems.
+fn screens_named_in(stdout: Str) -> List<Text> {
+  (rows, problems) = cells_and_problems(stdout)
+  var named = rows[1..].flat_map(row => row[1].split_text(", ").map(name => "{name}"))
+  for line in problems.lines() {
+    (occasion, _) = line.cut_last(':')
+    if occasion.strip_prefix("    in ") is some(name) { named.push(name) }
+    if occasion.strip_prefix("    while ") is some(pair) {
+      for name in pair.trim_suffix(" are both active").split_text(" and ") { named.push(name) }
+    }
+  }
+
+  named
+}
+
+test "an answer only names declared screens" (samples: Samples, drawn: [Name; 4]) with scenarios {
+  names = new_names(drawn)
+  with_keymap(renamed(keymap_of(samples), names), () => {
+    for name in screens_named_in(run_command("app -l keys").stdout) {
+      expect name == "global" or names.has(name)
     }
   })
 }
