@@ -18,6 +18,8 @@ SPEC.md is silent on these. Each says what the program does today.
 4. I'm never told of a conflict between screens that can't be active together, or between keys that differ.
 5. Pressing what a menu label says gives the keys of its binding.
 6. A line that can't be understood is reported with its number, and never skipped.
+7. Renaming a screen all through my keymap, to a name that no other screen has, changes nothing in the answer but that name and the table's padding, however many words the name has.
+8. I'm never told about a screen that I didn't declare, other than `global`, except to be told that it's a mistake.
 
 ## Other rules
 - A Shift or AltGr that's both written and needed by the symbol counts once. So `Shift+/` is the same as `/` on a German layout, and on Windows so are `Ctrl+@` and `@`.
@@ -28,4 +30,6 @@ SPEC.md is silent on these. Each says what the program does today.
 - A conflict is reported for each pair of bindings, once for all its platforms, with one example of the screens on which it happens.
 - A sequence that's hidden is reported as hidden, and not also as unreachable. A binding that has no keys conflicts with nothing.
 - If either file has a mistake, all the mistakes are listed and nothing is audited.
-- Screens' names are case-sensitive. The names of keys and platforms in the files aren't.
+- The names of keys and platforms in the files aren't case-sensitive.
+- A screen's name is printed with one space between its words, in the table, in problems and in mistakes. A no-break space is part of a word.
+- Empty and repeated names in a list are dropped. A name that wasn't declared, whole, is a mistake on its line.

@@ -47,8 +47,9 @@ Comment = C-k C-c
 ```
 
 - `screens:` declares screens, before they're used. `global` is built in, and is always active.
+- A screen's name may have several words, as in `message list`, so only commas separate names. It's case-sensitive, and can't contain `,`, `=` or `]`. Blanks around it don't count, and a run of spaces or tabs inside it counts as one space. Only the whole name counts, so `global search` is an ordinary screen.
 - `together:` lists screens that can all be active at once. Two screens are apart unless one such line names both.
-- A heading gives the screens of the bindings below it, and after `on`, their platforms. Bindings above the first heading are global.
+- A heading gives the screens of the bindings below it, and after `on`, their platforms, separated by commas or spaces. Bindings above the first heading are global.
 - `ACTION = SHORTCUT` is a binding. To check against shortcuts that the system keeps, such as Alt+Tab, list them under `[global]`.
 
 ## Shortcuts
@@ -90,4 +91,5 @@ Proved, for every input, once the files have been read:
 Only tested:
 - Reading the two files and each notation, and which modifiers are held on each platform.
 - That each label reads back as its own presses. This is tried for every key and combination of modifiers on four layouts.
+- That renaming a screen changes only its name, and that an answer names no screen but `global` and those that were declared. These are tried on generated keymaps, with names of up to four words.
 - Merging the platforms' problems and printing them. The command is compared with a simple model on generated keymaps, and is run on 100,000 bindings.

@@ -66,7 +66,7 @@ fn Reader.read_heading(self, heading: Str) -> Scope {
   names = @screens_in(list)
   if names.is_empty() { fail BadLine { message: "the heading names no screen" } }
 
-  words = names_in(rest)
+  words = words_in(rest)
   if words.is_empty() { return Scope { screens: names, platforms: Platform.all } }
   if words[0] != "on" or words.size == 1 {
     fail BadLine { message: `only platforms can follow a heading, as in "on windows, linux"` }
@@ -90,14 +90,28 @@ fn Reader.screens_in(self, list: Str) -> List<Text> {
   names
 }
 
-const name_separators = ascii_set(", \t")
+const blanks = ascii_set(" \t")
 
-// Splits a list at commas and spaces, and drops repeats.
+// Splits a list of screens at its commas, and drops empty and repeated names. Each name comes back
+// with one space between its words.
 fn names_in(list: Str) -> List<Text> {
   var names = Set<Text>()
-  for name in list.split_in(name_separators) {
+  for written in list.split(',') {
+    name = written.trim().split_in(blanks).filter(word => not word.is_empty()).join(" ")
     if not name.is_empty() { names.add(name) }
   }
 
   names.into_list()
+}
+
+const word_separators = ascii_set(", \t")
+
+// Splits what follows a heading at commas and spaces, and drops repeats.
+fn words_in(list: Str) -> List<Text> {
+  var words = Set<Text>()
+  for word in list.split_in(word_separators) {
+    if not word.is_empty() { words.add(word) }
+  }
+
+  words.into_list()
 }

@@ -7,7 +7,7 @@ test "a binding gets the screens and platforms of the heading above it" {
   keymap = parse("""
     screens: editor, find
     Quit = Mod+Q
-    [editor find] on Windows, linux
+    [editor, find] on Windows, linux
     Zoom in = Ctrl+=
     # The next heading ends that limit on platforms.
     [find]
@@ -26,6 +26,21 @@ test "screens are apart unless a line puts them together" {
   keymap = parse("screens: a, b\nscreens: c\ntogether: a, c")
   expect keymap.screens.can_be_together("c", "a")
   expect not keymap.screens.can_be_together("b", each("a", "c"))
+}
+
+test "platforms are separated by commas or blanks" {
+  keymap = parse("[global] on mac{each(",", ", ", " ", "\t", " ,, ")}linux\nQuit = Q")
+  expect keymap.bindings[0].scope.platforms == [:mac, :linux]
+}
+
+test "names are case-sensitive, and empty or repeated ones are dropped" {
+  keymap = parse("screens: , to do, To do\n[to do, , To do, to  do,]\nAdd = A")
+  expect keymap.bindings[0].scope.screens == ["to do", "To do"]
+  expect mistakes_in("screens: to do\n[Global]\n[ , ]\ntogether: to do, to\tdo") == [
+    `2: "Global" isn't in a "screens:" line above`,
+    `3: the heading names no screen`,
+    `4: "together:" needs at least two screens`,
+  ]
 }
 
 test "every mistake is reported with its line" {

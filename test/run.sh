@@ -24,13 +24,13 @@ expect_exit 2 examples/missing.keymap --layout layouts/us.layout
 # 100,000 different sequences that all start with C-x, on 1,000 screens that can all be active. Of
 # the two bindings after them, one clashes with the last sequence, and one hides the first ten.
 awk 'BEGIN {
-  for (i = 0; i < 1000; i++) names = names " s" i
+  for (i = 0; i < 1000; i++) names = names " screen " i ","
   print "screens:" names
   print "together:" names
   for (i = 0; i < 100000; i++) {
     digits = sprintf("%05d", i)
     gsub(/./, " &", digits)
-    printf "[s%d]\nAction %d = C-x%s\n", i % 1000, i, digits
+    printf "[screen %d]\nAction %d = C-x%s\n", i % 1000, i, digits
   }
   print "Again = Ctrl+X 9 9 9 9 9"
   print "Start = Ctrl+X 0 0 0 0"
