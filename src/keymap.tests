@@ -43,6 +43,12 @@ test "names are case-sensitive, and empty or repeated ones are dropped" {
   ]
 }
 
+test "a name can have brackets in it" {
+  keymap = parse("screens: inbox [unread], find\n[inbox [unread], find] on mac\nOpen = Enter")
+  expect keymap.bindings[0].scope
+    == Scope { screens: ["inbox [unread]", "find"], platforms: [:mac] }
+}
+
 test "every mistake is reported with its line" {
   text = """
     screens: editor
