@@ -123,4 +123,13 @@ test "a name is accepted if it was declared whole, and only then" (
   }
 }
 
+test "a name can have any ASCII symbol but a comma or =" {
+  character = Char(u8(each(33..127)))
+  if character is ',' | '=' { return }
+  name = each("{character}", "{character}a b", "a {character} b", "a b{character}")
+  keymap = parse("screens: {name}, find me\ntogether: {name}, find me\n[{name}] on mac\nOpen = K")
+  expect keymap.bindings.map(it => it.scope) == [Scope { screens: [name], platforms: [:mac] }]
+  expect keymap.screens.can_be_together(name, "find me")
+}
+
 test "any text is read or refused" (text: Text) { _ = mistakes_in(text) }
