@@ -3,6 +3,7 @@
 ## Open questions
 SPEC.md is silent on these. Each says what the program does today.
 
+- **Can a screen's name contain `=`?** No. Any line with `=` is a binding, so `screens: a = b` binds B to the action "screens: a". Rule 7 is about names without `=` or a comma.
 - **Does a capital letter mean Shift?** No. `Ctrl+K` and `Ctrl+k` are the same, and so are `G` and `g`.
 - **Is `Cmd` the Windows key on a PC?** No. A binding that says `Cmd` can't be reached on Windows or Linux, nor one that says `Win` on a Mac. `Super` and `Meta` mean that key everywhere.
 - **Does an inner screen's binding override a global one?** No. Screens have no priority, so that's a clash.
@@ -32,4 +33,5 @@ SPEC.md is silent on these. Each says what the program does today.
 - If either file has a mistake, all the mistakes are listed and nothing is audited.
 - The names of keys and platforms in the files aren't case-sensitive.
 - A screen's name is printed with one space between its words, in the table, in problems and in mistakes. A no-break space is part of a word.
+- A heading's list of screens ends at its last `]`, so a name may have brackets.
 - Empty and repeated names in a list are dropped. A name that wasn't declared, whole, is a mistake on its line.

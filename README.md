@@ -47,7 +47,7 @@ Comment = C-k C-c
 ```
 
 - `screens:` declares screens, before they're used. `global` is built in, and is always active.
-- A screen's name may have several words, as in `message list`, so only commas separate names. It's case-sensitive, and can't contain `,`, `=` or `]`. Blanks around it don't count, and a run of spaces or tabs inside it counts as one space. Only the whole name counts, so `global search` is an ordinary screen.
+- A screen's name may have several words, as in `message list`, so only commas separate names. It's case-sensitive, and can have any character but `,` and `=`. Blanks around it don't count, and a run of spaces or tabs inside it counts as one space. Only the whole name counts, so `global search` is an ordinary screen.
 - `together:` lists screens that can all be active at once. Two screens are apart unless one such line names both.
 - A heading gives the screens of the bindings below it, and after `on`, their platforms, separated by commas or spaces. Bindings above the first heading are global.
 - `ACTION = SHORTCUT` is a binding. To check against shortcuts that the system keeps, such as Alt+Tab, list them under `[global]`.

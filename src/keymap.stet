@@ -62,7 +62,8 @@ fn Reader.add_binding(edit self, line: Int, action: Str, written: Str) {
 
 // Reads what follows the [ in "[editor, find]" or "[editor] on windows, linux".
 fn Reader.read_heading(self, heading: Str) -> Scope {
-  (list, some(rest)) = heading.cut(']') else fail BadLine { message: "the heading has no ]" }
+  // A screen's name may have a ] in it, and a platform's can't.
+  (list, some(rest)) = heading.cut_last(']') else fail BadLine { message: "the heading has no ]" }
   names = @screens_in(list)
   if names.is_empty() { fail BadLine { message: "the heading names no screen" } }
 
