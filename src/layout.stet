@@ -30,6 +30,11 @@ pub fn Layout.find_symbol(self, symbol: Char) -> Place? {
     }
   }
 
+  // No earlier key types it as easily.
+  claim if result is some(place) {
+    every row in @rows[..place.row] { row.symbol_at(place.level) != symbol }
+  }
+
   for level in Level.all {
     if @rows.find_where(row => row.symbol_at(level) == symbol) is some(row) {
       return Place { row, level }

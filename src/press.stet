@@ -29,13 +29,18 @@ pub fn resolve_all(strokes: [Stroke], platform: Platform, layout: Layout) -> Lis
 }
 
 pub fn resolve(stroke: Stroke, platform: Platform, layout: Layout) -> Press {
-  // A symbol gets a key that types it, with Shift and AltGr if the key needs them for that.
-  claim if succeeds and stroke.key is :symbol(symbol) {
-    result.key is :row(row) and row < layout.rows.size and any level: Level {
-      layout.rows[row].symbol_at(level) == symbol
-        and result.held == held_for(stroke.modifiers, level, platform)
-    }
+  // It gets the key that was meant, and for a symbol, the Shift and AltGr that the key needs.
+  claim if succeeds { is_press_for(result, stroke, platform, layout) }
+
+  // It's refused exactly if the keyboard lacks something, and the reason that's given is true.
+  claim if succeeds {
+    every obstacle: Obstacle { not prevents(obstacle, stroke, platform, layout) }
   }
+
+  claim if fails obstacle { prevents(obstacle, stroke, platform, layout) }
+
+  // Nobody is told to hold an AltGr that their keyboard doesn't have.
+  claim if succeeds and result.held.alt_gr { platform == :linux and layout.uses_alt_gr() }
 
   // A symbol is only said to be missing if no key types it.
   claim if fails Obstacle.no_symbol(symbol) {
@@ -101,5 +106,97 @@ fn held_for(written: [Modifier], level: Level, platform: Platform) -> Held {
       or written.has(:win)
       or (has_mod and platform == :mac),
     alt_gr: alt_gr and platform == :linux,
+  }
+}
+
+// The rest of this file says what the claims mean, following README.md's tables. It shares no code
+// with `resolve`, and reads the layout's cells directly, so that one slip can't change both.
+
+spec type ModifierKey = ctrl | alt | shift | super | alt_gr
+
+spec fn is_held(held: Held, key: ModifierKey) -> Bool {
+  match key {
+    :ctrl => held.ctrl
+    :alt => held.alt
+    :shift => held.shift
+    :super => held.super
+    :alt_gr => held.alt_gr
+  }
+}
+
+spec fn stands_for(modifier: Modifier, key: ModifierKey, platform: Platform) -> Bool {
+  match modifier {
+    :ctrl => key is :ctrl
+    :alt => key is :alt
+    :shift => key is :shift
+    :super | :cmd | :win => key is :super
+    :mod => if platform == :mac { key is :super } else { key is :ctrl }
+    :alt_gr => match platform {
+      :mac => key is :alt
+      :windows => key is :ctrl | :alt
+      :linux => key is :alt_gr
+    }
+  }
+}
+
+// A layout's columns are plain, Shift, AltGr and both.
+spec fn column_needs(column: Int, modifier: Modifier) -> Bool {
+  (modifier is :shift and column is 1 | 3) or (modifier is :alt_gr and column is 2 | 3)
+}
+
+// A key is held if it was written or the column needs it, and not otherwise.
+spec fn holds_just(held: Held, written: [Modifier], column: Int, platform: Platform) -> Bool {
+  every key: ModifierKey {
+    is_held(held, key) == any modifier: Modifier {
+      (written.has(modifier) or column_needs(column, modifier))
+        and stands_for(modifier, key, platform)
+    }
+  }
+}
+
+// This cell has the symbol, and no cell in an earlier column does, or one above it.
+spec fn is_easiest(layout: Layout, row: Int, column: Int, symbol: Char) -> Bool {
+  0 <= row < layout.rows.size
+    and 0 <= column < 4
+    and layout.rows[row].symbols[column] == symbol
+    and every other in layout.rows {
+      every easier in 0..column { other.symbols[easier] != symbol }
+    }
+    and every above in 0..row { layout.rows[above].symbols[column] != symbol }
+}
+
+pub spec fn is_press_for(press: Press, stroke: Stroke, platform: Platform, layout: Layout) -> Bool {
+  match stroke.key {
+    :fixed(fixed) =>
+      press.key == :fixed(fixed) and holds_just(press.held, stroke.modifiers, 0, platform)
+    :position(name) => press.key is :row(row)
+      and row < layout.rows.size
+      and layout.rows[row].name.equals_no_case_ascii(name)
+      and holds_just(press.held, stroke.modifiers, 0, platform)
+    :symbol(symbol) => press.key is :row(row) and any column in 0..4 {
+      is_easiest(layout, row, column, symbol)
+        and holds_just(press.held, stroke.modifiers, column, platform)
+    }
+  }
+}
+
+pub spec fn prevents(
+  obstacle: Obstacle,
+  stroke: Stroke,
+  platform: Platform,
+  layout: Layout,
+) -> Bool {
+  match obstacle {
+    :no_symbol(symbol) => stroke.key == :symbol(symbol) and every row in layout.rows {
+      every column in 0..4 { row.symbols[column] != symbol }
+    }
+    :no_position(name) => stroke.key == :position(name)
+      and every row in layout.rows { not row.name.equals_no_case_ascii(name) }
+    :no_cmd_key => stroke.modifiers.has(:cmd) and platform is :windows | :linux
+    :no_win_key => stroke.modifiers.has(:win) and platform is :mac
+    :no_alt_gr_key => stroke.modifiers.has(:alt_gr)
+      and platform is :linux
+      and every row in layout.rows { row.symbols[2] is none and row.symbols[3] is none }
+    :no_insert_key => stroke.key is :fixed(:named(:insert)) and platform is :mac
   }
 }

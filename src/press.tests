@@ -37,6 +37,17 @@ test "AltGr is Option on a Mac, Ctrl+Alt on Windows, and itself on Linux" {
   expect same_on("@", "Ctrl+@", samples.german()) == [:windows]
 }
 
+test "a symbol in the fourth column needs both Shift and AltGr" {
+  keyboard = layout.parse("KeyQ q Q @ Ω\nKeyW w W")
+  expect same_on("Ω", each("AltGr+Shift+Q", "Shift+@"), keyboard) == everywhere
+  expect same_on("Ω", each("@", "Shift+Q"), keyboard) == []
+}
+
+test "a layout has an AltGr key even if only its fourth column uses it" {
+  keyboard = layout.parse("KeyQ q Q none Ω")
+  expect same_on("Ω", "AltGr+Shift+Q", keyboard) == everywhere
+}
+
 test "a position is the same key whatever it types" {
   expect same_on("Ctrl+[KeyZ]", "Ctrl+Z", samples.us()) == everywhere
   expect same_on("Ctrl+[KeyZ]", "Ctrl+Y", samples.german()) == everywhere
