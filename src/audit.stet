@@ -10,7 +10,20 @@ pub type Resolution = keys(List<Press>) | impossible(Obstacle) | other_platform
 pub data Audit { platform: Platform, resolutions: List<Resolution>, conflicts: Set<Conflict> }
 
 pub fn run(keymap: Keymap, platform: Platform, layout: Layout) -> Audit {
+  claim result.platform == platform
   claim result.resolutions.size == keymap.bindings.size
+
+  // Each binding comes to what its own strokes mean on this platform.
+  claim every at, binding in keymap.bindings {
+    is_resolution_of(result.resolutions[at], binding, platform, layout)
+  }
+
+  // The conflicts are exactly the pairs whose keys match, on screens that can be active together.
+  claim every conflict: Conflict {
+    result.conflicts.has(conflict)
+      == (keys_match(conflict, result.resolutions)
+        and can_meet(keymap, conflict.first, conflict.second))
+  }
 
   // Nobody is surprised: if two bindings can be live at once and no conflict names them, then some
   // press tells them apart before either is complete.
@@ -48,6 +61,33 @@ pub fn run(keymap: Keymap, platform: Platform, layout: Layout) -> Audit {
   Audit { platform, resolutions, conflicts: conflict.find(entries, keymap.screens) }
 }
 
+spec fn is_resolution_of(
+  resolution: Resolution,
+  binding: Binding,
+  platform: Platform,
+  layout: Layout,
+) -> Bool {
+  applies = binding.scope.platforms.has(platform)
+  match resolution {
+    :keys(presses) => applies and press.are_presses_for(presses, binding.strokes, platform, layout)
+    :impossible(obstacle) => applies
+      and any stroke in binding.strokes { press.prevents(obstacle, stroke, platform, layout) }
+    :other_platform => not applies
+  }
+}
+
+spec fn keys_match(conflict: Conflict, resolutions: [Resolution]) -> Bool {
+  0 <= conflict.first < resolutions.size
+    and 0 <= conflict.second < resolutions.size
+    and resolutions[conflict.first] is :keys(a)
+    and resolutions[conflict.second] is :keys(b)
+    and a.size > 0
+    and match conflict.kind {
+      :clash => a == b and conflict.first < conflict.second
+      :hides => a != b and a.is_prefix_of(b)
+    }
+}
+
 spec fn can_meet(keymap: Keymap, i: Int, j: Int) -> Bool {
   any a in keymap.bindings[i].scope.screens {
     any b in keymap.bindings[j].scope.screens { keymap.screens.can_be_together(a, b) }
@@ -56,6 +96,7 @@ spec fn can_meet(keymap: Keymap, i: Int, j: Int) -> Bool {
 
 fn resolve(binding: Binding, platform: Platform, layout: Layout) -> Resolution {
   claim (result is :other_platform) == not binding.scope.platforms.has(platform)
+  claim is_resolution_of(result, binding, platform, layout)
 
   if not binding.scope.platforms.has(platform) { return :other_platform }
   :keys(press.resolve_all(binding.strokes, platform, layout) catch e { return :impossible(e) })

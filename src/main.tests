@@ -134,6 +134,13 @@ test "a binding that can't be pressed is reported with the reason" with scenario
   )
 }
 
+test "a binding for several platforms gets each one's own keys" with scenarios {
+  with_keymap("[global] on {each("mac, windows", "windows, mac")}\nCopy = Mod+C", () => {
+    expect run_command("app -l keys").stdout
+      .starts_with("Action  Screens  Mac  Windows  Linux\nCopy    global   ⌘C   Ctrl+C   n/a\n")
+  })
+}
+
 test "a problem on a platform that wasn't chosen doesn't count" with scenarios {
   with_keymap("Copy = Mod+C\nCancel = Ctrl+C", () => {
     expect run_command("app -l keys -p mac").exit_code == 0

@@ -25,6 +25,11 @@ pub type Obstacle =
   | no_insert_key
 
 pub fn resolve_all(strokes: [Stroke], platform: Platform, layout: Layout) -> List<Press> {
+  claim if succeeds { are_presses_for(result, strokes, platform, layout) }
+  claim if fails obstacle {
+    any stroke in strokes { prevents(obstacle, stroke, platform, layout) }
+  }
+
   strokes.map(stroke => resolve(stroke, platform, layout))
 }
 
@@ -165,7 +170,7 @@ spec fn is_easiest(layout: Layout, row: Int, column: Int, symbol: Char) -> Bool 
     and every above in 0..row { layout.rows[above].symbols[column] != symbol }
 }
 
-pub spec fn is_press_for(press: Press, stroke: Stroke, platform: Platform, layout: Layout) -> Bool {
+spec fn is_press_for(press: Press, stroke: Stroke, platform: Platform, layout: Layout) -> Bool {
   match stroke.key {
     :fixed(fixed) =>
       press.key == :fixed(fixed) and holds_just(press.held, stroke.modifiers, 0, platform)
@@ -177,6 +182,19 @@ pub spec fn is_press_for(press: Press, stroke: Stroke, platform: Platform, layou
       is_easiest(layout, row, column, symbol)
         and holds_just(press.held, stroke.modifiers, column, platform)
     }
+  }
+}
+
+// Each stroke has its own press, in order, and nothing prevents any of them.
+pub spec fn are_presses_for(
+  presses: [Press],
+  strokes: [Stroke],
+  platform: Platform,
+  layout: Layout,
+) -> Bool {
+  presses.size == strokes.size and every at, stroke in strokes {
+    is_press_for(presses[at], stroke, platform, layout)
+      and every obstacle: Obstacle { not prevents(obstacle, stroke, platform, layout) }
   }
 }
 
