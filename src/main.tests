@@ -134,6 +134,24 @@ test "a binding that can't be pressed is reported with the reason" with scenario
   )
 }
 
+test "a binding that needs a missing AltGr key is a problem on Linux" with scenarios {
+  with_keymap("Mention = AltGr+K", () => {
+    write_file("plain", "KeyK k K")
+    expect run_command("app -l plain") == CommandResult {
+      exit_code: 1,
+      stdout: """
+        Action   Screens  Mac  Windows     Linux
+        Mention  global   ⌥K   Ctrl+Alt+K  (no keys)
+
+        app:1: "Mention" (AltGr+K) can never be reached
+            on Linux: this layout has no AltGr key
+        1 problem: 0 clashing, 0 hiding, 1 unreachable.
+
+        """,
+    }
+  })
+}
+
 test "a binding for several platforms gets each one's own keys" with scenarios {
   with_keymap("[global] on {each("mac, windows", "windows, mac")}\nCopy = Mod+C", () => {
     expect run_command("app -l keys").stdout

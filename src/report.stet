@@ -38,18 +38,62 @@ fn Report.label_in(self, audit: Audit, binding: Int) -> Text {
 
 // Lists each problem once, however many platforms have it, in the keymap's order.
 pub fn Report.problems(self) -> List<Problem> {
+  claim every problem: Problem {
+    result.has(problem) == any audit in @audits { is_found_by(problem, audit) }
+  }
+
+  claim every i in 0..result.size {
+    every j in 0..i { result[i] != result[j] }
+  }
+
   var problems = Set<Problem>()
-  for audit in @audits {
-    for conflict in audit.conflicts { problems.add(:conflict(conflict)) }
-    for at, resolution in audit.resolutions {
-      if resolution is :impossible(obstacle) { problems.add(:unreachable(at, obstacle)) }
+  for done, audit in @audits {
+    invariant every problem: Problem {
+      problems.has(problem) == any earlier in @audits[..done] { is_found_by(problem, earlier) }
     }
+
+    add_problems(edit problems, audit)
   }
 
   problems.into_list().sorted_by(problem => match problem {
     :conflict(conflict) => (conflict.first, conflict.second)
     :unreachable(binding, _) => (binding, binding)
   })
+}
+
+fn add_problems(edit problems: Set<Problem>, audit: Audit) {
+  claim every problem: Problem {
+    problems.has(problem) == ((old problems).has(problem) or is_found_by(problem, audit))
+  }
+
+  for conflict in audit.conflicts {
+    invariant every problem: Problem {
+      problems.has(problem)
+        == ((old problems).has(problem)
+          or (problem is :conflict(found) and audit.conflicts.has(found) and not _rest.has(found)))
+    }
+
+    problems.add(:conflict(conflict))
+  }
+
+  for at, resolution in audit.resolutions {
+    invariant every problem: Problem {
+      problems.has(problem)
+        == ((old problems).has(problem)
+          or (is_found_by(problem, audit)
+            and not (problem is :unreachable(binding, _) and binding >= at)))
+    }
+
+    if resolution is :impossible(obstacle) { problems.add(:unreachable(at, obstacle)) }
+  }
+}
+
+spec fn is_found_by(problem: Problem, audit: Audit) -> Bool {
+  match problem {
+    :conflict(conflict) => audit.conflicts.has(conflict)
+    :unreachable(binding, obstacle) =>
+      0 <= binding < audit.resolutions.size and audit.resolutions[binding] == :impossible(obstacle)
+  }
 }
 
 // Returns two lines: which bindings have the problem, and then where and why.
