@@ -121,10 +121,16 @@ fn Report.describe_conflict(self, conflict: Conflict) -> (Text, Text) {
       .push(audit.platform.title)
   }
 
+  occasion: Text = match @occasion(first.scope.screens, second.scope.screens) {
+    :every_screen => "on every screen"
+    :one_screen(screen) => "in {screen}"
+    :two_screens(a, b) => "while {a} and {b} are both active"
+  }
+
   keys = platforms_by_label.map((label, platforms) => "{label} on {listed(platforms)}").join("; ")
   (
     "{@introduce(first)} {verb} \"{second.action}\" ({second.written}) at line {second.line}",
-    "{@occasion(first.scope.screens, second.scope.screens)}: {keys}",
+    "{occasion}: {keys}",
   )
 }
 
@@ -153,15 +159,26 @@ fn Report.introduce(self, binding: Binding) -> Text {
   "{@file_name}:{binding.line}: \"{binding.action}\" ({binding.written})"
 }
 
-// Names one occasion on which both bindings are live, with as few screens as it can.
-fn Report.occasion(self, these: [Text], those: [Text]) -> Text {
-  if these.has(screens.global) and those.has(screens.global) { return "on every screen" }
-  if these.has(screens.global) { return "in {those[0]}" }
-  if those.has(screens.global) { return "in {these[0]}" }
-  if these.first_where(screen => those.has(screen)) is some(shared) { return "in {shared}" }
+type Occasion = every_screen | one_screen(Text) | two_screens(Text, Text)
+
+// Finds one occasion on which both bindings are live, with as few screens as it can.
+fn Report.occasion(self, these: [Text], those: [Text]) -> Occasion {
+  // It only names the bindings' own screens, and both really are live then.
+  claim match result {
+    :every_screen => these.has(screens.global) and those.has(screens.global)
+    :one_screen(screen) => (these.has(screen) and those.has(screen))
+      or (these.has(screen) and those.has(screens.global))
+      or (these.has(screens.global) and those.has(screen))
+    :two_screens(a, b) => these.has(a) and those.has(b) and @keymap.screens.can_be_together(a, b)
+  }
+
+  if these.has(screens.global) and those.has(screens.global) { return :every_screen }
+  if these.has(screens.global) { return :one_screen(those[0]) }
+  if those.has(screens.global) { return :one_screen(these[0]) }
+  if these.first_where(screen => those.has(screen)) is some(shared) { return :one_screen(shared) }
   for a in these {
     if those.first_where(b => @keymap.screens.can_be_together(a, b)) is some(b) {
-      return "while {a} and {b} are both active"
+      return :two_screens(a, b)
     }
   }
 
