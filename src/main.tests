@@ -1,5 +1,6 @@
 // These tests run the real main on a simulated machine.
 import server/scenarios { CommandResult, run_command, write_file }
+import ./model
 
 const layout_table = "KeyK k K\nKeyC c C\nKeyE e E\nKeyQ q Q @\nSlash / ?\n"
 
@@ -298,85 +299,38 @@ test "a name that wasn't declared whole is a mistake" with scenarios {
   })
 }
 
-// The model's vocabulary: spellings, and the keys that they mean on `layout_table`, worked out by
-// hand. "" means that there are none.
-table Spelling | text: Str    | mac: Str       | windows: Str   | linux: Str {
-  portable     | "Mod+K"      | "cmd k"        | "ctrl k"       | "ctrl k"
-  emacs        | "C-k"        | "ctrl k"       | "ctrl k"       | "ctrl k"
-  glyph        | "⌘K"         | "cmd k"        | ""             | ""
-  symbol       | "Ctrl+?"     | "ctrl shift /" | "ctrl shift /" | "ctrl shift /"
-  shifted      | "S-C-/"      | "ctrl shift /" | "ctrl shift /" | "ctrl shift /"
-  third_level  | "@"          | "alt q"        | "ctrl alt q"   | "altgr q"
-  control_alt  | "Alt+Ctrl+Q" | "ctrl alt q"   | "ctrl alt q"   | "ctrl alt q"
-}
+fn expect_models_answer(app: model.App, keyboard: model.Keyboard, named: [model.Platform]) {
+  options = named.map(platform => " -p {platform.name}").join("")
+  result = run_command("app -l keys{options}")
+  (cells, printed) = cells_and_problems(result.stdout)
+  lines = printed.lines()
 
-// `states` has a digit for each state of the app in which the heading's bindings are live. In
-// state 1 screens _a and _b are active, in state 2 _b and _c are, and in state 3 only _d is.
-table Heading | text: Str     | states: Str | is_mac_only: Bool {
-  global      | "[global]"    | "123"       | false
-  a           | "[_a]"        | "1"         | false
-  b           | "[_b]"        | "12"        | false
-  c           | "[_c]"        | "2"         | false
-  c_and_d     | "[_c, _d]"    | "23"        | false
-  d_on_mac    | "[_d] on mac" | "3"         | true
-}
-
-// Nothing else in a keymap or an answer has an underscore, so these are easy to rename.
-const model_screens: List<Text> = ["_a", "_b", "_c", "_d"]
-
-type Spellings = List<Spelling> where 1 <= it.size <= 3
-type Sample { heading: Heading, spellings: Spellings }
-type Samples = List<Sample> where it.size <= 12
-
-fn Sample.written(self) -> Text { @spellings.map(it => it.text).join(" ") }
-
-fn Sample.keys(self, platform: Str) -> List<Text> {
-  if @heading.is_mac_only and platform != "mac" { return [] }
-  @spellings.map(it => match platform {
-    "mac" => "{it.mac}"
-    "windows" => "{it.windows}"
-    else => "{it.linux}"
-  })
-}
-
-// Compares every two bindings, and returns the first line of each problem.
-fn model_problems(samples: [Sample], platform: Str) -> List<Text> {
-  var problems = List<Text>()
-  for i, a in samples {
-    start = "app:{5 + 2 * i}: \"n{i}\" ({a.written()})"
-    keys = a.keys(platform)
-    if keys.has("") { problems.push("{start} can never be reached") }
-    for j, b in samples {
-      others = b.keys(platform)
-      if keys.is_empty() or keys.has("") or others.has("") { continue }
-      if not a.heading.states.bytes.any(state => b.heading.states.has(state)) { continue }
-      end = "\"n{j}\" ({b.written()}) at line {5 + 2 * j}"
-      if keys == others and i < j { problems.push("{start} clashes with {end}") }
-      if keys != others and others.starts_with(keys) { problems.push("{start} hides {end}") }
-    }
+  platforms = model.Platform.all.filter(platform => named.is_empty() or named.has(platform))
+  expected = model.Run { app, keyboard, platforms }
+  problems = expected.problems()
+  expect cells == expected.cells()
+  expect lines.size == 2 * problems.size + 1
+  for at, problem in problems {
+    expect lines[2 * at] == problem.headline
+    expect problem.details.has(lines[2 * at + 1])
   }
 
-  problems
+  expect lines[2 * problems.size] == model.summary(problems)
+  expect result.exit_code == if problems.is_empty() { 0 } else { 1 }
+  expect result.stderr == ""
 }
 
-fn keymap_of(samples: [Sample]) -> Text {
-  var text = "screens: _a, _b, _c, _d\ntogether: _a, _b\ntogether: _b, _c\n"
-  for at, sample in samples {
-    text.add("{sample.heading.text}\nn{at} = {sample.written()}\n")
-  }
-
-  text
-}
-
-test "the problems match a simple model's" (samples: Samples) with scenarios {
-  with_keymap(keymap_of(samples), () => {
-    for platform in ["mac", "windows", "linux"] {
-      result = run_command("app -l keys -p {platform}")
-      expected = model_problems(samples, platform)
-      printed = result.stdout.lines().filter(line => line.starts_with("app:")).map(line => "{line}")
-      expect printed.sorted() == expected.sorted()
-      expect result.exit_code == if expected.is_empty() { 0 } else { 1 }
-    }
+test "the whole answer matches a simple model's" (
+  drawn: model.Drawn,
+  keyboard: model.Keyboard,
+  named: model.Platforms,
+) with scenarios {
+  app = model.App(drawn)
+  with_keymap(app.text, () => {
+    write_file("keys", keyboard.rows)
+    expect_models_answer(app, keyboard, [])
+    expect_models_answer(app, keyboard, named)
+    for platform in model.Platform.all { expect_models_answer(app, keyboard, [platform]) }
   })
 }
 
@@ -399,7 +353,7 @@ fn new_names(drawn: [Name; 4]) -> List<Text> {
   var names = List<Text>()
   for at, words in drawn {
     name = words.map(word => word.text).join(" ")
-    names.push(if name == "global" or names.has(name) { model_screens[at] } else { name })
+    names.push(if name == "global" or names.has(name) { model.screens[at] } else { name })
   }
 
   names
@@ -407,7 +361,7 @@ fn new_names(drawn: [Name; 4]) -> List<Text> {
 
 fn renamed(text: Str, names: [Text]) -> Text {
   var changed: Text = text
-  for at, name in names { changed = changed.replace(model_screens[at], name) }
+  for at, name in names { changed = changed.replace(model.screens[at], name) }
   changed
 }
 
@@ -421,12 +375,13 @@ fn cells_and_problems(stdout: Str) -> (List<List<Text>>, Text) {
   (cells, problems)
 }
 
-test "renaming screens changes only their names" (samples: Samples, drawn: [Name; 4])
+test "renaming screens changes only their names" (app: model.Drawn, drawn: [Name; 4])
     with scenarios {
   names = new_names(drawn)
-  with_keymap(keymap_of(samples), () => {
+  text = model.App(app).text
+  with_keymap(text, () => {
     before = run_command("app -l keys")
-    write_file("app", renamed(keymap_of(samples), names))
+    write_file("app", renamed(text, names))
     after = run_command("app -l keys")
     expect after.exit_code == before.exit_code and after.stderr == ""
     expect cells_and_problems(after.stdout) == cells_and_problems(renamed(before.stdout, names))
@@ -448,9 +403,10 @@ fn screens_named_in(stdout: Str) -> List<Text> {
   named
 }
 
-test "an answer only names declared screens" (samples: Samples, drawn: [Name; 4]) with scenarios {
+test "an answer only names declared screens" (app: model.Drawn, drawn: [Name; 4]) with scenarios {
   names = new_names(drawn)
-  with_keymap(renamed(keymap_of(samples), names), () => {
+  text = model.App(app).text
+  with_keymap(renamed(text, names), () => {
     for name in screens_named_in(run_command("app -l keys").stdout) {
       expect name == "global" or names.has(name)
     }
