@@ -31,6 +31,7 @@ SPEC.md is silent on these. Each says what the program does today.
 - A conflict is reported for each pair of bindings, once for all its platforms, with one example of the screens on which it happens.
 - A sequence that's hidden is reported as hidden, and not also as unreachable. A binding that has no keys conflicts with nothing.
 - If either file has a mistake, all the mistakes are listed and nothing is audited.
+- A line in either file ends with LF, CR LF or a CR by itself.
 - The names of keys and platforms in the files aren't case-sensitive.
 - A screen's name is printed with one space between its words, in the table, in problems and in mistakes. A no-break space is part of a word.
 - A heading's list of screens ends at its last `]`, so a name may have brackets.

@@ -52,6 +52,15 @@ test "the mistakes in both files are reported, and nothing is audited" with scen
   })
 }
 
+test "a comment doesn't swallow a file whose lines end with CR" with scenarios {
+  with_keymap("# Shortcuts\rSave = K\rQuit Q\r", () => {
+    expect run_command("app -l keys") == CommandResult {
+      exit_code: 2,
+      stderr: `app:3: expected "ACTION = SHORTCUT", "[SCREEN]", "screens:" or "together:"` + "\n",
+    }
+  })
+}
+
 test "a file that's missing or isn't text is refused" with scenarios {
   with_keymap("", () => {
     expect run_command("app -l lost")

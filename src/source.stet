@@ -10,7 +10,7 @@ pub data Invalid { mistakes: List<Mistake> }
 // key.
 pub fn lines(text: Str) -> List<Line> {
   var kept = List<Line>()
-  for index, line in text.trim_prefix("\u{feff}").lines() {
+  for index, line in split_lines(text) {
     trimmed = line.trim()
     if trimmed.is_empty() or trimmed.starts_with("#") { continue }
     kept.push(Line { number: index + 1, text: trimmed })
@@ -19,7 +19,17 @@ pub fn lines(text: Str) -> List<Line> {
   kept
 }
 
+// A CR by itself ends a line too. Otherwise a comment could swallow the rest of a file, unnoticed.
+fn split_lines(text: Str) -> List<Str> {
+  text.trim_prefix("\u{feff}").lines().flat_map(line => line.split('\r').list())
+}
+
 test "comments, blank lines and a byte-order mark are dropped, and the numbers stay" {
   expect lines("\u{feff}# note\r\n\r\n  a # b \r\nc")
     == [Line { number: 3, text: "a # b" }, Line { number: 4, text: "c" }]
+}
+
+test "a line ends with LF, CR LF or CR" {
+  text = ["# note", "a", "", "b", ""].join(each("\n", "\r\n", "\r"))
+  expect lines(text) == [Line { number: 2, text: "a" }, Line { number: 4, text: "b" }]
 }
