@@ -15,6 +15,21 @@ type Reader { keymap: Keymap, declared: Set<Text>, scope: Scope }
 type BadLine { message: Text }
 
 pub fn parse(text: Str) -> Keymap {
+  spec lines = source.lines(text)
+
+  // A line of no known form is never skipped. The keymap is refused, with that line's number.
+  claim every line in lines {
+    if form_of(line.text) is :unknown {
+      fails Invalid { mistakes } and any mistake in mistakes { mistake.line == line.number }
+    }
+  }
+
+  // Every line with an = becomes a binding, and nothing else does.
+  claim if succeeds {
+    result.bindings.map(binding => binding.line)
+      == lines.filter(line => form_of(line.text) is :binding).map(line => line.number)
+  }
+
   var reader = Reader {
     keymap: Keymap { screens: Screens.new(), bindings: [] },
     declared: Set.of<Text>([screens.global]),
@@ -22,7 +37,18 @@ pub fn parse(text: Str) -> Keymap {
   }
 
   var mistakes = List<Mistake>()
-  for line in source.lines(text) {
+  for at, line in source.lines(text) {
+    invariant every done in lines[..at] {
+      if form_of(done.text) is :unknown {
+        any mistake in mistakes { mistake.line == done.number }
+      }
+    }
+
+    invariant if mistakes.is_empty() {
+      reader.keymap.bindings.map(binding => binding.line)
+        == lines[..at].filter(done => form_of(done.text) is :binding).map(done => done.number)
+    }
+
     reader.read_line(line) catch e {
       mistakes.push(Mistake { line: line.number, message: e.message })
     }
@@ -33,6 +59,13 @@ pub fn parse(text: Str) -> Keymap {
 }
 
 fn Reader.read_line(edit self, line: Line) {
+  claim if form_of(line.text) is :unknown { fails }
+  claim if succeeds {
+    @keymap.bindings.map(binding => binding.line)
+      == (old @keymap.bindings).map(binding => binding.line)
+        + if form_of(line.text) is :binding { [line.number] } else { [] }
+  }
+
   if line.text.cut('=') is (action, some(written)) {
     @add_binding(line.number, action.trim(), written.trim())
   } else if line.text.strip_prefix("[") is some(heading) {
@@ -115,4 +148,13 @@ fn words_in(list: Str) -> List<Text> {
   }
 
   words.into_list()
+}
+
+spec type Form = binding | heading | screens | together | unknown
+
+spec fn form_of(line: [u8]) -> Form {
+  if line.has('=') { return :binding }
+  if line.starts_with("[") { return :heading }
+  if line.starts_with("screens:") { return :screens }
+  if line.starts_with("together:") { :together } else { :unknown }
 }

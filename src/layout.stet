@@ -55,8 +55,13 @@ pub fn Layout.uses_alt_gr(self) -> Bool {
 type BadRow { message: Text }
 
 pub fn parse(text: Str) -> Layout {
+  // No line is skipped.
+  claim if succeeds { result.rows.size == source.lines(text).size }
+
   var layout = Layout { rows: [] }, mistakes = List<Mistake>()
-  for line in source.lines(text) {
+  for at, line in source.lines(text) {
+    invariant layout.rows.size + mistakes.size == at
+
     layout.add_row(line.text) catch e {
       mistakes.push(Mistake { line: line.number, message: e.message })
     }
@@ -71,6 +76,8 @@ pub fn parse(text: Str) -> Layout {
 }
 
 fn Layout.add_row(edit self, line: Str) {
+  claim @rows.size == old @rows.size + if succeeds { 1 } else { 0 }
+
   words = line.words().list()
   name = words[0]
   cells = words[1..]

@@ -9,6 +9,17 @@ pub data Invalid { mistakes: List<Mistake> }
 // Returns the lines that aren't blank or comments. A comment is a whole line, since # is also a
 // key.
 pub fn lines(text: Str) -> List<Line> {
+  // No other line is dropped, and each keeps its own number.
+  claim every index, line in split_lines(text) {
+    is_ignored(line) or any it in result { it.number == index + 1 and it.text == line.trim() }
+  }
+
+  claim every it in result {
+    1 <= it.number <= split_lines(text).size
+      and it.text == split_lines(text)[it.number - 1].trim()
+      and not is_ignored(split_lines(text)[it.number - 1])
+  }
+
   var kept = List<Line>()
   for index, line in split_lines(text) {
     trimmed = line.trim()
@@ -18,6 +29,8 @@ pub fn lines(text: Str) -> List<Line> {
 
   kept
 }
+
+spec fn is_ignored(line: [u8]) -> Bool { line.trim().size == 0 or line.trim()[0] == '#' }
 
 // A CR by itself ends a line too. Otherwise a comment could swallow the rest of a file, unnoticed.
 fn split_lines(text: Str) -> List<Str> {
