@@ -30,6 +30,17 @@ pub fn parse(text: Str) -> Keymap {
       == lines.filter(line => form_of(line.text) is :binding).map(line => line.number)
   }
 
+  // Two screens can be together exactly if a "together:" line names both, wherever that line is.
+  claim if succeeds {
+    every a: Text, b: Text {
+      result.screens.can_be_together(a, b)
+        == (a == b
+          or a == screens.global
+          or b == screens.global
+          or any line in lines { names_both(line.text, a, b) })
+    }
+  }
+
   var reader = Reader {
     keymap: Keymap { screens: Screens.new(), bindings: [] },
     declared: Set.of<Text>([screens.global]),
@@ -49,6 +60,16 @@ pub fn parse(text: Str) -> Keymap {
         == lines[..at].filter(done => form_of(done.text) is :binding).map(done => done.number)
     }
 
+    invariant if mistakes.is_empty() {
+      every a: Text, b: Text {
+        reader.keymap.screens.can_be_together(a, b)
+          == (a == b
+            or a == screens.global
+            or b == screens.global
+            or any done in lines[..at] { names_both(done.text, a, b) })
+      }
+    }
+
     reader.read_line(line) catch e {
       mistakes.push(Mistake { line: line.number, message: e.message })
     }
@@ -64,6 +85,13 @@ fn Reader.read_line(edit self, line: Line) {
     @keymap.bindings.map(binding => binding.line)
       == (old @keymap.bindings).map(binding => binding.line)
         + if form_of(line.text) is :binding { [line.number] } else { [] }
+  }
+
+  claim if succeeds {
+    every a: Text, b: Text {
+      @keymap.screens.can_be_together(a, b)
+        == ((old @keymap.screens).can_be_together(a, b) or names_both(line.text, a, b))
+    }
   }
 
   if line.text.cut('=') is (action, some(written)) {
@@ -157,4 +185,11 @@ spec fn form_of(line: [u8]) -> Form {
   if line.starts_with("[") { return :heading }
   if line.starts_with("screens:") { return :screens }
   if line.starts_with("together:") { :together } else { :unknown }
+}
+
+spec fn names_both(line: Str, a: Text, b: Text) -> Bool {
+  form_of(line) is :together
+    and line.strip_prefix("together:") is some(list)
+    and names_in(list).has(a)
+    and names_in(list).has(b)
 }

@@ -28,6 +28,11 @@ test "screens are apart unless a line puts them together" {
   expect not keymap.screens.can_be_together("b", each("a", "c"))
 }
 
+test "a line puts screens together even below their bindings" {
+  keymap = parse("screens: a, b\n[a]\nOpen = K\n[b]\nClose = K\ntogether: a, b")
+  expect keymap.screens.can_be_together("a", "b")
+}
+
 test "platforms are separated by commas or blanks" {
   keymap = parse("[global] on mac{each(",", ", ", " ", "\t", " ,, ")}linux\nQuit = Q")
   expect keymap.bindings[0].scope.platforms == [:mac, :linux]
