@@ -88,6 +88,57 @@ test "every mistake is reported with its line" {
   ]
 }
 
+test "a line that only resembles a known form is a mistake" {
+  line = each(
+    "editor:",
+    "editor",
+    "editor]",
+    "screens",
+    "Screens: a",
+    "together a, b",
+    "Save: K",
+    "; note",
+  )
+  expect mistakes_in("screens: editor, a, b\n{line}\nSave = K")
+    == [`2: expected "ACTION = SHORTCUT", "[SCREEN]", "screens:" or "together:"`]
+}
+
+// `if_declared` lines are right only below a line that declares the screen find.
+type Verdict = right | if_declared | wrong
+
+table Sample       | text: Str                | verdict: Verdict {
+  blank            | " \t"                    | :right
+  comment          | " # Save = K"            | :right
+  declaration      | "screens: find"          | :right
+  binding          | "Save = K"               | :right
+  global_heading   | "[global] on mac"        | :right
+  heading          | "[find]"                 | :if_declared
+  together         | "together: global, find" | :if_declared
+  label            | "find:"                  | :wrong
+  no_equals        | "Save K"                 | :wrong
+  no_action        | "= K"                    | :wrong
+  no_key           | "Save = K Ctrl+"         | :wrong
+  unknown_key      | "Save = K Kay"           | :wrong
+  unclosed         | "[global"                | :wrong
+  no_on            | "[global] for mac"       | :wrong
+  unknown_platform | "[global] on mac, amiga" | :wrong
+  unknown_screen   | "[global, lost]"         | :wrong
+  alone            | "together: global"       | :wrong
+}
+
+test "just the wrong lines are reported, wherever they are" (samples: List<Sample>) {
+  var wrong = List<Int>()
+  for at, sample in samples {
+    is_declared = samples[..at].has(:declaration)
+    if sample.verdict == :wrong or (sample.verdict == :if_declared and not is_declared) {
+      wrong.push(at + 1)
+    }
+  }
+
+  text = samples.map(sample => sample.text).join(each("\n", "\r\n", "\r"))
+  expect mistakes_in(text).map(mistake => "{mistake.cut(':').0}") == wrong.map(line => "{line}")
+}
+
 type Word = message | list | global
 
 table Gap | text: Str {

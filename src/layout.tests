@@ -48,4 +48,24 @@ test "every mistake is reported with its line" {
   expect mistakes_in("# nothing") == ["1: the layout has no keys"]
 }
 
+table Cells  | text: Str            | is_wrong: Bool {
+  no_symbols | ""                   | false
+  four       | "a A none #"         | false
+  five       | "a A none none none" | true
+  word       | "a A none word"      | true
+  invisible  | "\u{200b}"           | true
+}
+
+type Rows = List<Cells> where it.size > 0
+
+test "just the wrong rows are reported, wherever they are" (rows: Rows) {
+  var text = "", wrong = List<Text>()
+  for at, cells in rows {
+    text.add("# Row {at}\nKey{at} {cells.text}\n")
+    if cells.is_wrong { wrong.push("{2 * at + 2}") }
+  }
+
+  expect mistakes_in(text).map(mistake => "{mistake.cut(':').0}") == wrong
+}
+
 test "any text is read or refused" (text: Text) { _ = mistakes_in(text) }
