@@ -30,7 +30,7 @@ To audit only some platforms, name each with `--platform`:
 
     tmp/main examples/editor.keymap --layout layouts/de.layout --platform windows
 
-The exit code is 0 if there are no problems, 1 if there are some, 2 for a bad option or file, and 3 if the output couldn't be written.
+The exit code is 0 if there are no problems, 1 if there are some, 2 for a bad option or file, and 3 if the output couldn't be written. If a pipe closes early, as with `| head`, it's the usual 141.
 
 ## The keymap
 

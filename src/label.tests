@@ -63,3 +63,53 @@ test "every label reads back as its own presses" {
     }
   }
 }
+
+// Symbols that the notations also use for something else, or whose capitals are odd.
+const awkward_symbols: List<Text> = [
+  "none",
+  "c",
+  "S",
+  "f",
+  "1",
+  "+",
+  "-",
+  ",",
+  "[",
+  "]",
+  "<",
+  ">",
+  "#",
+  "⌘",
+  "⇧",
+  "↩",
+  "ı",
+  "İ",
+  "ß",
+  "ς",
+  "\u{301}",
+]
+
+type Rows = List<[u8; 4]> where 1 <= it.size <= 6
+type Written { modifiers: List<shortcut.Modifier>, row: u8 }
+type Sequence = List<Written> where 1 <= it.size <= 4
+
+test "a sequence's label reads back, on a generated layout" (rows: Rows, sequence: Sequence) {
+  var table_text = ""
+  for at, picks in rows {
+    cells = picks.map(pick => awkward_symbols[Int(pick) % awkward_symbols.size])
+    table_text.add("Key{at} {cells.join(" ")}\n")
+  }
+
+  keyboard = layout.parse(table_text)
+  strokes = sequence.map(it => Stroke {
+    modifiers: it.modifiers,
+    key: :position("Key{Int(it.row) % rows.size}"),
+  })
+
+  for platform in Platform.all {
+    // A sequence that needs a modifier which this keyboard lacks has no label.
+    presses = press.resolve_all(strokes, platform, keyboard) catch _ { continue }
+    label = of(presses, platform, keyboard)
+    expect press.resolve_all(shortcut.parse(label), platform, keyboard) == presses
+  }
+}

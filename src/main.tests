@@ -71,6 +71,15 @@ test "a file that's missing or isn't text is refused" with scenarios {
   })
 }
 
+test "a closed pipe ends the command quietly, and not with 0" with scenarios {
+  with_keymap("Save = K", () => {
+    command = scenarios.start_command("app -l keys", has_piped_output: true)
+    command.close_output()
+    expect command.wait_for_exit(5s) == 141
+    expect command.stderr() == ""
+  })
+}
+
 // Checks all that's printed after the table of labels.
 fn expect_problems(keymap_text: Str, expected: Str) {
   with_keymap(keymap_text, () => {

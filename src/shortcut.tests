@@ -5,6 +5,39 @@ test "each notation gives the same stroke" {
   expect parse(text) == [stroke([:ctrl, :shift], 'k')]
 }
 
+test "each of README.md's spellings means its modifier" {
+  spellings: List<(Modifier, Str)> = [
+    (:ctrl, "Ctrl+ Control+ Ctl+ C- ⌃"),
+    (:alt, "Alt+ Option+ Opt+ M- A- ⌥"),
+    (:shift, "Shift+ S- ⇧"),
+    (:mod, "Mod+ Primary+ CmdOrCtrl+ CommandOrControl+"),
+    (:super, "Super+ Meta+ s-"),
+    (:cmd, "Cmd+ Command+ ⌘"),
+    (:win, "Win+ Windows+"),
+    (:alt_gr, "AltGr+ AltGraph+"),
+  ]
+  for (modifier, prefixes) in spellings {
+    for prefix in prefixes.words() { expect parse("{prefix}K") == [stroke([modifier], 'k')] }
+  }
+}
+
+test "each symbol's name means that symbol" {
+  expect parse("Plus Minus Equal Equals Comma Period Slash Backslash Semicolon")
+    == `+-==,./\;`.char_list().map(char => stroke([], char))
+}
+
+test "each named key's names mean that key" {
+  keys = NamedKey.all.map(key => Stroke { modifiers: [], key: :fixed(:named(key)) })
+  expect keys == parse(
+    each(
+      "Enter Esc Tab Space Backspace Delete Insert Home End PageUp PageDown Left Right Up Down",
+      "RET Escape TAB SPC BS Del Ins <home> <end> <prior> <next> <left> <right> <up> <down>",
+      "↩ ⎋ ⇥ ␣ ⌫ ⌦ Insert ↖ ↘ ⇞ ⇟ ← → ↑ ↓",
+      "Return Esc Tab Spacebar Bksp Del Ins Home End PgUp PgDn ArrowLeft ArrowRight ArrowUp ArrowDown",
+    )
+  )
+}
+
 test "Emacs's S is Shift, its s is Super, and its M is Alt" {
   expect parse("S-s-M-s") == [stroke([:shift, :super, :alt], 's')]
   expect parse("Meta+S") == [stroke([:super], 's')]

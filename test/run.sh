@@ -21,6 +21,14 @@ grep -qF '"Console" (Ctrl+`) can never be reached' out
 
 expect_exit 2 examples/missing.keymap --layout layouts/us.layout
 
+# A full disk, on systems that have a device to stand for one.
+if [ -c /dev/full ]; then
+  code=0
+  "$PROGRAM" examples/editor.keymap --layout layouts/us.layout > /dev/full 2> error || code=$?
+  [ "$code" = 3 ] || { echo "a full disk: expected exit code 3, but got $code"; exit 1; }
+  grep -qF 'the output is incomplete' error
+fi
+
 # 100,000 different sequences that all start with C-x, on 1,000 screens that can all be active. Of
 # the two bindings after them, one clashes with the last sequence, and one hides the first ten.
 awk 'BEGIN {
