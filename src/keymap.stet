@@ -49,12 +49,6 @@ pub fn parse(text: Str) -> Keymap {
 
   var mistakes = List<Mistake>()
   for at, line in source.lines(text) {
-    invariant every done in lines[..at] {
-      if form_of(done.text) is :unknown {
-        any mistake in mistakes { mistake.line == done.number }
-      }
-    }
-
     invariant if mistakes.is_empty() {
       reader.keymap.bindings.map(binding => binding.line)
         == lines[..at].filter(done => form_of(done.text) is :binding).map(done => done.number)

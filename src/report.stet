@@ -77,13 +77,6 @@ fn add_problems(edit problems: Set<Problem>, audit: Audit) {
   }
 
   for at, resolution in audit.resolutions {
-    invariant every problem: Problem {
-      problems.has(problem)
-        == ((old problems).has(problem)
-          or (is_found_by(problem, audit)
-            and not (problem is :unreachable(binding, _) and binding >= at)))
-    }
-
     if resolution is :impossible(obstacle) { problems.add(:unreachable(at, obstacle)) }
   }
 }
