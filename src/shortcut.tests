@@ -81,6 +81,10 @@ test "what isn't a shortcut is refused" {
   expect parse(word) fails :unknown_key(_)
 }
 
+test "DEL is refused as Emacs's manual writes it, too" {
+  expect parse("M-<DEL>") fails :ambiguous_del
+}
+
 test "any text is read or refused" (text: Text) {
   _ = parse(text) catch _ { return }
 }
