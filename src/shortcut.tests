@@ -85,6 +85,20 @@ test "DEL is refused as Emacs's manual writes it, too" {
   expect parse("M-<DEL>") fails :ambiguous_del
 }
 
+fn reading(text: Str) -> Text { "{parse(text) catch e { return e.text() }}" }
+
+test "brackets don't change what a named key's name means, in any case" {
+  key = each(NamedKey.all)
+  for name in "{key.label} {key.mac_label} {key.aliases}".words() {
+    for written in ["{name}", name.lower_ascii(), name.upper_ascii()] {
+      expect reading("<{written}>") == reading(written)
+
+      // A glyph such as ↩ can't name a position.
+      if written.is_ascii() { expect reading("[{written}]") == reading(written) }
+    }
+  }
+}
+
 test "any text is read or refused" (text: Text) {
   _ = parse(text) catch _ { return }
 }
