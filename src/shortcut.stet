@@ -136,7 +136,7 @@ fn after_separator(text: Str) -> Str? { text.strip_prefix("+") else text.strip_p
 
 fn parse_key(word: Str) -> WrittenKey {
   if word.is_empty() { fail SyntaxError.no_key }
-  if word == "DEL" { fail SyntaxError.ambiguous_del }
+  if word is "DEL" | "<DEL>" | "[DEL]" { fail SyntaxError.ambiguous_del }
   if between(word, "[", "]") is some(name) and is_position_name(name) {
     return if fixed_key(name) is some(key) { :fixed(key) } else { :position(name) }
   }
