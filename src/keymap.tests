@@ -38,6 +38,11 @@ test "platforms are separated by commas or blanks" {
   expect keymap.bindings[0].scope.platforms == [:mac, :linux]
 }
 
+test "a second on isn't a platform" {
+  expect mistakes_in("[global] on mac on")
+    == [`1: "on" isn't a platform: write mac, windows or linux`]
+}
+
 test "names are case-sensitive, and empty or repeated ones are dropped" {
   keymap = parse("screens: , to do, To do\n[to do, , To do, to  do,]\nAdd = A")
   expect keymap.bindings[0].scope.screens == ["to do", "To do"]
