@@ -43,6 +43,14 @@ test "a second on isn't a platform" {
     == [`1: "on" isn't a platform: write mac, windows or linux`]
 }
 
+test "a heading ends with nothing, or with on and then only platforms" {
+  words = ["", "on", "mac", "linux", "amiga"]
+  ending = [each(words), each(words), each(words), each(words)].filter(word => not word.is_empty())
+  is_right = ending.is_empty()
+    or (ending is ["on", _, ..] and ending[1..].all(word => word is "mac" | "linux"))
+  expect mistakes_in("[global] {ending.join(" ")}").is_empty() == is_right
+}
+
 test "names are case-sensitive, and empty or repeated ones are dropped" {
   keymap = parse("screens: , to do, To do\n[to do, , To do, to  do,]\nAdd = A")
   expect keymap.bindings[0].scope.screens == ["to do", "To do"]
