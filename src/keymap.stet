@@ -115,6 +115,8 @@ fn Reader.add_binding(edit self, line: Int, action: Str, written: Str) {
   @keymap.bindings.push(Binding { line, action, written, strokes, scope: @scope })
 }
 
+const word_separators = ascii_set(", \t")
+
 // Reads what follows the [ in "[editor, find]" or "[editor] on windows, linux".
 fn Reader.read_heading(self, heading: Str) -> Scope {
   // A screen's name may have a ] in it, and a platform's can't.
@@ -122,13 +124,15 @@ fn Reader.read_heading(self, heading: Str) -> Scope {
   names = @screens_in(list)
   if names.is_empty() { fail BadLine { message: "the heading names no screen" } }
 
-  words = words_in(rest)
+  words = rest.split_in(word_separators).filter(word => not word.is_empty())
   if words.is_empty() { return Scope { screens: names, platforms: Platform.all } }
   if words[0] != "on" or words.size == 1 {
     fail BadLine { message: `only platforms can follow a heading, as in "on windows, linux"` }
   }
 
-  Scope { screens: names, platforms: words[1..].map(word => platform_named(word)) }
+  var platforms = List<Platform>()
+  for word in words[1..] { platforms.push_unique(platform_named(word)) }
+  Scope { screens: names, platforms }
 }
 
 fn platform_named(name: Str) -> Platform {
@@ -158,18 +162,6 @@ fn names_in(list: Str) -> List<Text> {
   }
 
   names.into_list()
-}
-
-const word_separators = ascii_set(", \t")
-
-// Splits what follows a heading at commas and spaces, and drops repeats.
-fn words_in(list: Str) -> List<Text> {
-  var words = Set<Text>()
-  for word in list.split_in(word_separators) {
-    if not word.is_empty() { words.add(word) }
-  }
-
-  words.into_list()
 }
 
 spec type Form = binding | heading | screens | together | unknown
