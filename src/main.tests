@@ -61,6 +61,14 @@ test "a comment doesn't swallow a file whose lines end with CR" with scenarios {
   })
 }
 
+test "a together: line with an = in it isn't taken for a binding" with scenarios {
+  text = "screens: a, b\ntogether: a, b  # b = Ctrl+E\n[a]\nOpen = K\n[b]\nClose = K"
+  with_keymap(text, () => {
+    expect run_command("app -l keys")
+      == CommandResult { exit_code: 2, stderr: "app:2: a list of screens can't have an = in it\n" }
+  })
+}
+
 test "a file that's missing or isn't text is refused" with scenarios {
   with_keymap("", () => {
     expect run_command("app -l lost")
