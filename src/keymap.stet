@@ -24,7 +24,7 @@ pub fn parse(text: Str) -> Keymap {
     }
   }
 
-  // Every line with an = becomes a binding, and nothing else does.
+  // Every other line with an = becomes a binding, and nothing else does.
   claim if succeeds {
     result.bindings.map(binding => binding.line)
       == lines.filter(line => form_of(line.text) is :binding).map(line => line.number)
@@ -167,7 +167,14 @@ fn names_in(list: Str) -> List<Text> {
 spec type Form = binding | heading | screens | together | unknown
 
 spec fn form_of(line: [u8]) -> Form {
-  if line.has('=') { return :binding }
+  if line.has('=') {
+    return if line.starts_with("screens:") or line.starts_with("together:") {
+      :unknown
+    } else {
+      :binding
+    }
+  }
+
   if line.starts_with("[") { return :heading }
   if line.starts_with("screens:") { return :screens }
   if line.starts_with("together:") { :together } else { :unknown }

@@ -119,24 +119,26 @@ test "a line that only resembles a known form is a mistake" {
 // `if_declared` lines are right only below a line that declares the screen find.
 type Verdict = right | if_declared | wrong
 
-table Sample       | text: Str                | verdict: Verdict {
-  blank            | " \t"                    | :right
-  comment          | " # Save = K"            | :right
-  declaration      | "screens: find"          | :right
-  binding          | "Save = K"               | :right
-  global_heading   | "[global] on mac"        | :right
-  heading          | "[find]"                 | :if_declared
-  together         | "together: global, find" | :if_declared
-  label            | "find:"                  | :wrong
-  no_equals        | "Save K"                 | :wrong
-  no_action        | "= K"                    | :wrong
-  no_key           | "Save = K Ctrl+"         | :wrong
-  unknown_key      | "Save = K Kay"           | :wrong
-  unclosed         | "[global"                | :wrong
-  no_on            | "[global] for mac"       | :wrong
-  unknown_platform | "[global] on mac, amiga" | :wrong
-  unknown_screen   | "[global, lost]"         | :wrong
-  alone            | "together: global"       | :wrong
+table Sample       | text: Str                  | verdict: Verdict {
+  blank            | " \t"                      | :right
+  comment          | " # Save = K"              | :right
+  declaration      | "screens: find"            | :right
+  binding          | "Save = K"                 | :right
+  global_heading   | "[global] on mac"          | :right
+  heading          | "[find]"                   | :if_declared
+  together         | "together: global, find"   | :if_declared
+  label            | "find:"                    | :wrong
+  no_equals        | "Save K"                   | :wrong
+  no_action        | "= K"                      | :wrong
+  no_key           | "Save = K Ctrl+"           | :wrong
+  unknown_key      | "Save = K Kay"             | :wrong
+  unclosed         | "[global"                  | :wrong
+  no_on            | "[global] for mac"         | :wrong
+  unknown_platform | "[global] on mac, amiga"   | :wrong
+  unknown_screen   | "[global, lost]"           | :wrong
+  equals_declared  | "screens: zoom=1"          | :wrong
+  equals_together  | "together: global, zoom=1" | :wrong
+  alone            | "together: global"         | :wrong
 }
 
 test "just the wrong lines are reported, wherever they are" (samples: List<Sample>) {
