@@ -3,7 +3,7 @@
 ## Open questions
 SPEC.md is silent on these. Each says what the program does today.
 
-- **Can a screen's name contain `=`?** No. Any line with `=` is a binding, so `screens: a = b` binds B to the action "screens: a". Rule 7 is about names without `=` or a comma.
+- **Can a screen's name contain `=`?** No. A `screens:` or `together:` line with an `=` is a mistake, so an action's name can't start with either. Rule 7 is about names without `=` or a comma.
 - **Does a capital letter mean Shift?** No. `Ctrl+K` and `Ctrl+k` are the same, and so are `G` and `g`.
 - **Is `Cmd` the Windows key on a PC?** No. A binding that says `Cmd` can't be reached on Windows or Linux, nor one that says `Win` on a Mac. `Super` and `Meta` mean that key everywhere.
 - **Does an inner screen's binding override a global one?** No. Screens have no priority, so that's a clash.

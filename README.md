@@ -83,7 +83,7 @@ Backquote  none  °
 ## What's proved and what's tested
 
 Proved, for every input:
-- **Lines.** Only blank lines and comments are dropped. A keymap's line that has no `=`, and doesn't start with `[`, `screens:` or `together:`, is reported with its number. In files that are accepted, each line with `=` has become a binding, and each line of the layout a row. Splitting a file into lines, reading what's within a line, and that a file with no mistakes is accepted, are only tested.
+- **Lines.** Only blank lines and comments are dropped. A keymap's line that has no `=`, and doesn't start with `[`, `screens:` or `together:`, is reported with its number, and so is a `screens:` or `together:` line that has an `=`. In files that are accepted, each line with `=` has become a binding, and each line of the layout a row. Splitting a file into lines, reading what's within a line, and that a file with no mistakes is accepted, are only tested.
 - **Screens.** Two screens can be active together exactly if they're the same, one is `global`, or a `together:` line names both, wherever that line is. Splitting the line into names is only tested.
 - **Modifiers.** Reordering or repeating the modifiers of a press doesn't change its keys, or the reason that it has none. Recognizing their spellings is only tested.
 - **Keys.** On each platform that it's meant for, a binding gets the keys of its own presses, in order. A symbol gets the easiest key that types it. The modifiers held are those that were written and those that the symbol's column needs, as the table above gives them for that platform, and no others. A binding has no keys exactly if the keyboard lacks one that it needs, and the kind of reason that's recorded is true.

@@ -89,6 +89,10 @@ fn Reader.read_line(edit self, line: Line) {
   }
 
   if line.text.cut('=') is (action, some(written)) {
+    if line.text.starts_with("screens:") or line.text.starts_with("together:") {
+      fail BadLine { message: "a list of screens can't have an = in it" }
+    }
+
     @add_binding(line.number, action.trim(), written.trim())
   } else if line.text.strip_prefix("[") is some(heading) {
     @scope = @read_heading(heading)
