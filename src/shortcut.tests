@@ -50,6 +50,10 @@ test "a separator can be the key" {
   expect parse("{prefix}{key} {key}") == [stroke([:cmd], key), stroke([], key)]
 }
 
+test "a press with no key doesn't run on into the next press" {
+  expect parse(each("Ctrl+ Ctrl+K", "⌘+Shift+ K")) fails :no_key
+}
+
 test "presses are separated by spaces or a comma" {
   text = each("Ctrl+K Ctrl+C", "Ctrl+K, Ctrl+C", " C-k \t C-c ", "Ctrl + K, Ctrl + C")
   expect parse(text) == [stroke([:ctrl], 'k'), stroke([:ctrl], 'c')]
