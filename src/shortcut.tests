@@ -54,6 +54,28 @@ test "a press with no key doesn't run on into the next press" {
   expect parse(each("Ctrl+ Ctrl+K", "⌘+Shift+ K")) fails :no_key
 }
 
+// Returns each press's modifiers, in no order, and its key. Returns none if the text is refused.
+fn meaning(text: Str) -> List<(Set<Modifier>, WrittenKey)>? {
+  strokes = parse(text) catch _ { return none }
+  strokes.map(it => (Set.of(it.modifiers), it.key))
+}
+
+test "swapping two modifiers never gives another shortcut, however they're joined" {
+  joiners = ["+", "-", " + ", " - ", " +", "+ ", "- "]
+  (first, second) = (each(joiners), each(joiners))
+  other = each("Ctrl", "⌘")
+  key = each("K", "+", "-", "K Alt+C")
+  written = meaning("Shift{first}{other}{second}{key}")
+  swapped = meaning("{other}{first}Shift{second}{key}")
+  expect written is none or swapped is none or written == swapped
+
+  // After ⌘, these two are a key and the end of its press. The others always join.
+  if [first, second].all(joiner => joiner is not "+ " | "- ") {
+    expect written is not none and swapped is not none
+    expect written == meaning("Shift+{other}+{key}")
+  }
+}
+
 test "presses are separated by spaces or a comma" {
   text = each("Ctrl+K Ctrl+C", "Ctrl+K, Ctrl+C", " C-k \t C-c ", "Ctrl + K, Ctrl + C")
   expect parse(text) == [stroke([:ctrl], 'k'), stroke([:ctrl], 'c')]
