@@ -26,6 +26,7 @@ SPEC.md is silent on these. Each says what the program does today.
 - A Shift or AltGr that's both written and needed by the symbol counts once. So `Shift+/` is the same as `/` on a German layout, and on Windows so are `Ctrl+@` and `@`.
 - The easiest way to type a symbol is plain, then Shift, then AltGr, then both, and among equals the earliest row.
 - `DEL` in capitals is refused, with or without brackets, since it's Backspace in Emacs and Delete elsewhere. `Del` is Delete.
+- The `+` or `-` after a modifier's word or glyph may have blanks around it, as in `⌘ + K`. A blank that's only after it ends the press, so `Ctrl+ K` is missing a key, and `⌘+ K` is ⌘ with Plus, and then K.
 - A Mac has no Insert key. On Linux, a layout with no AltGr symbols has no AltGr key.
 - A label names the keys to press, so `Mod+?` is `Ctrl+Shift+/`. A key that types nothing by itself, or whose symbol would mean another key, is labeled by position.
 - A conflict is reported for each pair of bindings, once for all its platforms, with one example of the screens on which it happens.

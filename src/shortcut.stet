@@ -128,11 +128,16 @@ fn leading_modifier(text: Str) -> (Modifier, Str)? {
 
   word_size = text.bytes.skip(0, letters)
   modifier = try modifier_word(text[..word_size].lower_ascii())
-  rest = try after_separator(text[word_size..].trim_start())
-  (modifier, rest.trim_start())
+  (modifier, try after_separator(text[word_size..]))
 }
 
-fn after_separator(text: Str) -> Str? { text.strip_prefix("+") else text.strip_prefix("-") }
+// A separator may have blanks around it, as in Ctrl + K. A blank that's only after it ends the
+// press, so that's left in the text.
+fn after_separator(text: Str) -> Str? {
+  trimmed = text.trim_start()
+  rest = try (trimmed.strip_prefix("+") else trimmed.strip_prefix("-"))
+  if trimmed.size < text.size { rest.trim_start() } else { rest }
+}
 
 fn parse_key(word: Str) -> WrittenKey {
   if word.is_empty() { fail SyntaxError.no_key }
