@@ -32,6 +32,10 @@ test "the given layouts type all of ASCII, apart from their dead keys" {
   }
 }
 
+test "a Bengali layout can have the letter YYA" {
+  expect parse("KeyW \u{9af} \u{9df}").way_to_type('\u{9df}') == "KeyW shift"
+}
+
 test "a key is found by its name in any case, even if it types nothing" {
   expect parse("KeyQ q Q\nNumpadAdd").find_name("numpadadd") == 1
   expect parse("KeyQ q Q").find_name("KeyW") is none
