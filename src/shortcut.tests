@@ -125,6 +125,15 @@ test "brackets don't change what a named key's name means, in any case" {
   }
 }
 
+test "every printable character but a space is a symbol, which reads back as itself" {
+  for code in u32(0)..=0x10ffff {
+    char = Char.of(code) else continue
+    if char == ' ' or not unicode.is_printable(char) { continue }
+    found = symbol("{char}") else panic("U+{Int(code).hex(4)} is refused")
+    expect symbol("{found}") == found
+  }
+}
+
 test "any text is read or refused" (text: Text) {
   _ = parse(text) catch _ { return }
 }
