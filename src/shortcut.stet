@@ -174,7 +174,10 @@ pub fn fixed_key(name: Str) -> FixedKey? {
 // Reads one visible character. Shortcuts and layouts both come through here, so they agree whatever
 // the letter's case, and however its accent is encoded.
 pub fn symbol(text: Str) -> Char? {
-  [char] = unicode.nfc(text).char_list() else return none
+  // NFC takes a few letters apart, such as Bengali YYA, so those stay as they were written.
+  composed = unicode.nfc(text).char_list()
+  chars = if composed.size == 1 { composed } else { text.char_list() }
+  [char] = chars else return none
   if char.is_space() or not unicode.is_printable(char) { return none }
   unicode.lower_char(char)
 }
