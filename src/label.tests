@@ -32,6 +32,11 @@ test "a key is named by its position if its symbol would mislead" {
     == "ı I [LessAgain] Shift+[Dead] [Arrow] [Loop] µ"
 }
 
+test "the Turkish i key isn't labeled I, which is on the ı key" {
+  turkish = layout.parse("KeyI ı I\nQuote i İ")
+  expect label_for("Ctrl+[Quote] Ctrl+[KeyI]", :linux, turkish) == "Ctrl+i Ctrl+ı"
+}
+
 fn every_key(layout: Layout, platform: Platform) -> List<PhysicalKey> {
   var keys = List<PhysicalKey>()
   for row in 0..layout.rows.size { keys.push(:row(row)) }
