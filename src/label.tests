@@ -37,6 +37,17 @@ test "the Turkish i key isn't labeled I, which is on the ı key" {
   expect label_for("Ctrl+[Quote] Ctrl+[KeyI]", :linux, turkish) == "Ctrl+i Ctrl+ı"
 }
 
+// This looks at the table as a person looks at the keys, without the program's idea of case.
+test "a label never shows a character that's only on another key" {
+  cells = ["i", "I", "ı", "İ", "σ", "ς", "Σ", "none"]
+  (own, other) = ([each(cells), each(cells)], [each(cells), each(cells)])
+  rows = ["Own {own.join(" ")}", "Other {other.join(" ")}"]
+  for table_text in [rows.join("\n"), rows.reversed().join("\n")] {
+    label = label_for("[Own]", :linux, layout.parse(table_text))
+    expect own.has(label) or not other.has(label)
+  }
+}
+
 fn every_key(layout: Layout, platform: Platform) -> List<PhysicalKey> {
   var keys = List<PhysicalKey>()
   for row in 0..layout.rows.size { keys.push(:row(row)) }
