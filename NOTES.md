@@ -28,7 +28,7 @@ SPEC.md is silent on these. Each says what the program does today.
 - `DEL` in capitals is refused, with or without brackets, since it's Backspace in Emacs and Delete elsewhere. `Del` is Delete.
 - The `+` or `-` after a modifier's word or glyph may have blanks around it, as in `⌘ + K`. A blank that's only after it ends the press, so `Ctrl+ K` is missing a key, and `⌘+ K` is ⌘ with Plus, and then K.
 - A Mac has no Insert key. On Linux, a layout with no AltGr symbols has no AltGr key.
-- A label names the keys to press, so `Mod+?` is `Ctrl+Shift+/`. A key that types nothing by itself, or whose symbol would mean another key, is labeled by position.
+- A label names the keys to press, so `Mod+?` is `Ctrl+Shift+/`. A key that types nothing by itself, or whose symbol would mean another key, is labeled by position. A letter is shown as a capital unless that could be taken for another key, as with Turkish `i` and `ı`.
 - A conflict is reported for each pair of bindings, once for all its platforms, with one example of the screens on which it happens.
 - Problems are in the order of their first binding's line, and then the other's. An unreachable binding is reported once for each reason, and on each platform that's a reason for its first press that has no keys.
 - A sequence that's hidden is reported as hidden, and not also as unreachable. A binding that has no keys conflicts with nothing.

@@ -45,10 +45,12 @@ fn key_cap(row: Size, layout: Layout) -> Text? {
   symbol = try layout.rows[row].symbol_at(:plain)
   if layout.find_symbol(symbol) != Place { row, level: :plain } { return none }
 
-  // The capital of a Turkish ı is I, which would mean the i key.
-  for cap in ["{unicode.upper_char(symbol)}", "{symbol}"] {
-    strokes = shortcut.parse(cap) catch _ { continue }
-    if strokes == [Stroke { modifiers: [], key: :symbol(symbol) }] { return cap }
+  // Neither Turkish ı nor i is labeled I, which is on the first key, but is read as the second.
+  legends = layout.rows[row].legends
+  for cap in [unicode.upper_char(symbol), try legends[0]] {
+    if not legends.has(cap) and layout.rows.any(other => other.legends.has(cap)) { continue }
+    strokes = shortcut.parse("{cap}") catch _ { continue }
+    if strokes == [Stroke { modifiers: [], key: :symbol(symbol) }] { return "{cap}" }
   }
 
   none

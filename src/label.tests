@@ -29,7 +29,7 @@ test "a label names the keys to press, and not the symbol" {
 
 test "a key is named by its position if its symbol would mislead" {
   expect label_for("ı i [LessAgain] ° [Arrow] [Loop] µ", :linux, awkward_layout())
-    == "ı I [LessAgain] Shift+[Dead] [Arrow] [Loop] µ"
+    == "ı i [LessAgain] Shift+[Dead] [Arrow] [Loop] µ"
 }
 
 test "the Turkish i key isn't labeled I, which is on the ı key" {

@@ -11,7 +11,8 @@ pub table Level | needs_shift: Bool | needs_alt_gr: Bool {
 }
 
 // Letters are in lower case at every level, so a capital in a shortcut doesn't imply Shift.
-pub data Row { name: Text, symbols: [Char?; 4] }
+// `legends` are the same symbols as a person sees them on the key, in their own case.
+pub data Row { name: Text, symbols: [Char?; 4], legends: [Char?; 4] }
 pub data Layout { rows: List<Row> }
 pub data Place { row: Size, level: Level }
 
@@ -92,7 +93,7 @@ fn Layout.add_row(edit self, line: Str) {
 
   if @find_name(name) is not none { fail BadRow { message: "{name} already has a row" } }
 
-  var row = Row { name, symbols: [none; 4] }
+  var row = Row { name, symbols: [none; 4], legends: [none; 4] }
   if cells.size > row.symbols.size {
     fail BadRow { message: "a key has at most 4 symbols: plain, Shift, AltGr and Shift+AltGr" }
   }
@@ -101,6 +102,7 @@ fn Layout.add_row(edit self, line: Str) {
     if cell == "none" { continue }
     row.symbols[column] = shortcut.symbol(cell)
       else fail BadRow { message: "\"{cell}\" isn't one visible character, or \"none\"" }
+    row.legends[column] = shortcut.character(cell)
   }
 
   @rows.push(row)

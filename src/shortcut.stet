@@ -171,13 +171,15 @@ pub fn fixed_key(name: Str) -> FixedKey? {
   :function(try FunctionNumber.of(number))
 }
 
-// Reads one visible character. Shortcuts and layouts both come through here, so they agree whatever
-// the letter's case, and however its accent is encoded.
-pub fn symbol(text: Str) -> Char? {
+// Shortcuts and layouts both come through here, so they agree whatever the letter's case.
+pub fn symbol(text: Str) -> Char? { unicode.lower_char(try character(text)) }
+
+// Reads one visible character, however its accent is encoded.
+pub fn character(text: Str) -> Char? {
   // NFC takes a few letters apart, such as Bengali YYA, so those stay as they were written.
   composed = unicode.nfc(text).char_list()
   chars = if composed.size == 1 { composed } else { text.char_list() }
   [char] = chars else return none
   if char.is_space() or not unicode.is_printable(char) { return none }
-  unicode.lower_char(char)
+  char
 }
