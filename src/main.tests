@@ -79,6 +79,14 @@ test "a file that's missing or isn't text is refused" with scenarios {
   })
 }
 
+test "a line that isn't UTF-8 is reported with its number" with scenarios {
+  with_keymap("", () => {
+    write_file("app", concat(["Save = K\n", [0xd6], "ffnen = Q\n"]))
+    expect run_command("app -l keys")
+      == CommandResult { exit_code: 2, stderr: "app:2: the line isn't UTF-8 text\n" }
+  })
+}
+
 test "a closed pipe ends the command quietly, and not with 0" with scenarios {
   with_keymap("Save = K", () => {
     command = scenarios.start_command("app -l keys", has_piped_output: true)
