@@ -87,6 +87,31 @@ test "a line that isn't UTF-8 is reported with its number" with scenarios {
   })
 }
 
+type Encoded = empty | utf8 | latin1 | cut_short
+
+test "just the lines that aren't UTF-8 are reported, in either file" (lines: List<Encoded>)
+    with scenarios {
+  file = each("app", "keys")
+  ending = each("\n", "\r\n", "\r")
+  var contents = concat(["\u{feff}#", [0xff]]), stderr = "{file}:1: the line isn't UTF-8 text\n"
+  for at, line in lines {
+    contents.extend(ending)
+    match line {
+      :empty => {}
+      :utf8 => contents.extend("# é \u{fffd}")
+      :latin1 => contents.extend([0xe9, ' ', 0xe9])
+      :cut_short => contents.extend([0xe2, 0x8c])
+    }
+
+    if line is :latin1 | :cut_short { stderr.add("{file}:{at + 2}: the line isn't UTF-8 text\n") }
+  }
+
+  with_keymap("", () => {
+    write_file(file, contents)
+    expect run_command("app -l keys") == CommandResult { exit_code: 2, stderr }
+  })
+}
+
 test "a closed pipe ends the command quietly, and not with 0" with scenarios {
   with_keymap("Save = K", () => {
     command = scenarios.start_command("app -l keys", has_piped_output: true)
