@@ -33,7 +33,7 @@ SPEC.md is silent on these. Each says what the program does today.
 - Problems are in the order of their first binding's line, and then the other's. An unreachable binding is reported once for each reason, and on each platform that's a reason for its first press that has no keys.
 - A sequence that's hidden is reported as hidden, and not also as unreachable. A binding that has no keys conflicts with nothing.
 - If either file has a mistake, all the mistakes are listed and nothing is audited.
-- A file that isn't UTF-8 is refused as a whole, with no line number.
+- A file that isn't UTF-8 is refused with the number of each line that isn't, and its other mistakes aren't looked for.
 - A line in either file ends with LF, CR LF or a CR by itself.
 - The names of keys and platforms in the files aren't case-sensitive.
 - A screen's name is printed with one space between its words, in the table, in problems and in mistakes. A no-break space is part of a word.

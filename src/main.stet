@@ -31,12 +31,12 @@ fn Options.chosen_platforms(self) -> List<Platform> {
 
 // Returns none if the file can't be used, after saying why on standard error.
 fn load<T: Owned>(file: cli.File, parse: fn(Str) -> T fails source.Invalid) -> T? {
-  text = io.read_text(file.path()) catch e {
+  contents = io.read(file.path()) catch e {
     Log.line("shortcuts: {e}")
     return none
   }
 
-  parse(text) catch e {
+  parse(source.decode(contents)) catch e {
     for mistake in e.mistakes {
       Log.line(system.unquoted_line("{file.text()}:{mistake.line}: {mistake.message}"))
     }

@@ -6,6 +6,21 @@ pub data Mistake { line: Int, message: Text }
 // A file is read to its end before it's refused, so that one run shows every mistake.
 pub data Invalid { mistakes: List<Mistake> }
 
+// Returns a file's text, or fails with each line that isn't UTF-8, numbered as `lines` would.
+pub fn decode(contents: [u8]) -> Str {
+  if contents.utf8() is some(text) { return text }
+
+  var mistakes = List<Mistake>()
+  with_lf = contents.replace("\r\n", "\n").replace("\r", "\n")
+  for index, line in with_lf.split('\n').list() {
+    if line.utf8() is none {
+      mistakes.push(Mistake { line: index + 1, message: "the line isn't UTF-8 text" })
+    }
+  }
+
+  fail Invalid { mistakes }
+}
+
 // Returns the lines that aren't blank or comments. A comment is a whole line, since # is also a
 // key.
 pub fn lines(text: Str) -> List<Line> {
