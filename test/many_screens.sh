@@ -19,3 +19,14 @@ check() {
 }
 
 check '' 'screens: s@\n[s@]\nClose = Esc' 'No problems found.'
+
+# A sequence and its start, on screens that are apart.
+check '' 'screens: s@, t@\n[s@]\nClose = Esc\n[t@]\nQuit = Esc Q' 'No problems found.'
+
+# Each screen can be active with one of its own.
+check '' 'screens: s@, t@\ntogether: s@, t@\n[s@]\nClose = Esc' 'No problems found.'
+
+# One binding clashes with all the others, from the global screen or from a sidebar.
+all='100,000 problems: 100000 clashing, 0 hiding, 0 unreachable.'
+check 'Stop = Esc' 'screens: s@\n[s@]\nClose = Esc' "$all"
+check 'screens: side\n[side]\nStop = Esc' 'screens: s@\ntogether: side, s@\n[s@]\nClose = Esc' "$all"
