@@ -35,3 +35,12 @@ test "an entry with no presses conflicts with nothing" {
   expect conflicts_in([entry(""), entry(""), entry("1")]) == []
   expect conflicts_in([]) == []
 }
+
+test "a key that many screens bind conflicts only where they can be together" {
+  var entries = List.filled_by(20, at => entry("1", ["dialog {at}"]))
+  entries.extend([entry("1", ["find"]), entry("12", ["dialog 3", "editor"]), entry("1")])
+  expect conflicts_in(entries) == ["20 clash 22", "20 hides 21", "22 hides 21", "3 hides 21"]
+
+  entries.insert(each(0, entries.size), entry("1", ["global"]))
+  expect conflicts_in(entries).size == 4 + 23
+}

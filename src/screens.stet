@@ -5,9 +5,11 @@ pub const global = "global"
 
 // A group is some screens that can all be active at once. Each screen has the numbers of its
 // groups.
-pub type Screens { groups_of: Map<Text, Set<Int>> = Map(), group_count: Int = 0 }
-  claim every _, groups in @groups_of {
-    every group in groups { group < @group_count }
+pub type Screens { groups: List<List<Text>> = [], groups_of: Map<Text, Set<Int>> = Map() }
+  claim every screen: Text, group: Int {
+    if is_member(@groups_of, screen, group) {
+      0 <= group < @groups.size and @groups[group].has(screen)
+    }
   }
 
 pub fn Screens.new() -> Screens {
@@ -29,11 +31,10 @@ pub fn Screens.allow_together(edit self, names: [Text]) {
     @can_be_together(a, b) == ((old self).can_be_together(a, b) or (names.has(a) and names.has(b)))
   }
 
-  group = @group_count
-  @group_count += 1
+  group = @groups.size
+  @groups.push(names)
   spec before = @groups_of
   for at, name in names {
-    invariant @group_count == group + 1
     invariant every screen: Text, number: Int {
       is_member(@groups_of, screen, number)
         == (is_member(before, screen, number) or (number == group and names[..at].has(screen)))
@@ -53,6 +54,49 @@ pub fn Screens.overlap(self, these: [Text], those: [Text]) -> Bool {
   }
 
   these.any(a => those.any(b => @can_be_together(a, b)))
+}
+
+// Lists the screens that can be active with one of these. Gives up if that takes more than about
+// `limit` steps, or if it's every screen.
+pub fn Screens.companions(self, these: [Text], limit: Int) -> Set<Text>? {
+  claim if result is some(found) {
+    every a in these {
+      every b: Text {
+        if @can_be_together(a, b) { found.has(b) }
+      }
+    }
+  }
+
+  if these.size >= limit or these.has(global) { return none }
+  var names: List<Text> = [global]
+  names.extend(these)
+  for at, screen in these {
+    invariant names.has(global) and every a in these { names.has(a) }
+    invariant every a in these[..at] {
+      every b: Text, group: Int {
+        if is_member(@groups_of, a, group) and is_member(@groups_of, b, group) { names.has(b) }
+      }
+    }
+
+    groups = @groups_of.get(screen) else continue
+    spec earlier = names
+    for group in groups {
+      invariant every b: Text {
+        if earlier.has(b) { names.has(b) }
+      }
+
+      invariant every b: Text, done: Int {
+        if groups.has(done) and not _rest.has(done) and is_member(@groups_of, b, done) {
+          names.has(b)
+        }
+      }
+
+      if names.size + @groups[group].size > limit { return none }
+      names.extend(@groups[group])
+    }
+  }
+
+  Set.of(names)
 }
 
 test "being together doesn't pass from one screen to the next" {
