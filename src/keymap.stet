@@ -88,6 +88,14 @@ fn Reader.read_line(edit self, line: Line) {
     }
   }
 
+  // A binding gets the scope that's in force, and only a heading changes that.
+  claim if form_of(line.text) is not :heading { @scope == old @scope }
+  claim if succeeds {
+    @keymap.bindings.map(binding => binding.scope)
+      == (old @keymap.bindings).map(binding => binding.scope)
+        + if form_of(line.text) is :binding { [old @scope] } else { [] }
+  }
+
   if line.text.cut('=') is (action, some(written)) {
     if line.text.starts_with("screens:") or line.text.starts_with("together:") {
       fail BadLine { message: "a list of screens can't have an = in it" }

@@ -35,6 +35,11 @@ pub fn lines(text: Str) -> List<Line> {
       and not is_ignored(split_lines(text)[it.number - 1])
   }
 
+  // They stay in order, once each, since a heading applies to the lines below it.
+  claim every i in 0..result.size {
+    every j in 0..i { result[j].number < result[i].number }
+  }
+
   var kept = List<Line>()
   for index, line in split_lines(text) {
     trimmed = line.trim()
