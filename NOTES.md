@@ -11,6 +11,9 @@ SPEC.md is silent on these. Each says what the program does today.
 - **What if two keys type the same symbol?** The shortcut gets the easiest one, and isn't checked against the other.
 - **Does a Mac get its own layout?** No, one table serves every platform in a run. Apple's non-US layouts put some symbols elsewhere, so audit those with their own table and `--platform mac`.
 - **Does a Latin letter fall back to its US position on a layout without it, such as Russian?** No, it's reported as unreachable. Bind the position, as in `Ctrl+[KeyC]`.
+- **Can a comment follow something on a line?** No, since `#` is a key. One is usually refused, but not if it happens to read as keys: `Ctrl+N # next` is three presses, and `[find] # key = F3` is a binding, and no heading. To refuse them all, a lone `#` would need another spelling.
+- **Which key is `I` on a Turkish layout?** The `i` key, as in every other layout, though the key marked I types `ı`. Write `ı` for that one. `İ` means `i` too, even on a layout that has no `İ`.
+- **Is a keymap with no bindings a mistake?** No. It has no problems, and the exit code is 0.
 
 ## Rules that must always hold
 1. The order in which I write the modifiers never changes what a shortcut is.
@@ -34,7 +37,7 @@ SPEC.md is silent on these. Each says what the program does today.
 - A sequence that's hidden is reported as hidden, and not also as unreachable. A binding that has no keys conflicts with nothing.
 - If either file has a mistake, all the mistakes are listed and nothing is audited.
 - A file that isn't UTF-8 is refused with the number of each line that isn't, and its other mistakes aren't looked for.
-- A line in either file ends with LF, CR LF or a CR by itself.
+- A line in either file ends with LF, CR LF or a CR by itself. Unicode's other line separators don't end one.
 - The names of keys and platforms in the files aren't case-sensitive.
 - A screen's name is printed with one space between its words, in the table, in problems and in mistakes. A no-break space is part of a word.
 - A heading's list of screens ends at its last `]`, so a name may have brackets.

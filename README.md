@@ -83,9 +83,9 @@ Backquote  none  °
 ## What's proved and what's tested
 
 Proved, for every input:
-- **Lines.** Only blank lines and comments are dropped. A keymap's line that has no `=`, and doesn't start with `[`, `screens:` or `together:`, is reported with its number, and so is a `screens:` or `together:` line that has an `=`. In files that are accepted, each line with `=` has become a binding, and each line of the layout a row. Splitting a file into lines, reading what's within a line, and that a file with no mistakes is accepted, are only tested.
-- **Screens.** Two screens can be active together exactly if they're the same, one is `global`, or a `together:` line names both, wherever that line is. Splitting the line into names is only tested.
-- **Modifiers.** Reordering or repeating the modifiers of a press doesn't change its keys, or the reason that it has none. Recognizing their spellings is only tested.
+- **Lines.** Only blank lines and comments are dropped, and the rest stay in order. A keymap's line that has no `=`, and doesn't start with `[`, `screens:` or `together:`, is reported with its number, and so is a `screens:` or `together:` line that has an `=`. In files that are accepted, each line with `=` has become a binding, and each line of the layout a row. Splitting a file into lines, reading what's within a line, and that a file with no mistakes is accepted, are only tested.
+- **Screens.** Two screens can be active together exactly if they're the same, one is `global`, or a `together:` line names both, wherever that line is. Only a heading can change the screens and platforms that a binding gets. Splitting a line into names, and that bindings get those which their heading names, are only tested.
+- **Modifiers.** Reordering or repeating the modifiers of a press doesn't change its keys, or the reason that it has none. Recognizing their spellings, and the `+` or `-` between them, is only tested.
 - **Keys.** On each platform that it's meant for, a binding gets the keys of its own presses, in order. A symbol gets the easiest key that types it. The modifiers held are those that were written and those that the symbol's column needs, as the table above gives them for that platform, and no others. A binding has no keys exactly if the keyboard lacks one that it needs, and the kind of reason that's recorded is true.
 - **Conflicts.** The conflicts on a platform are exactly the pairs of bindings whose keys there are equal, or where one's are the start of the other's, on screens that can be active together. The screens that are chosen as an example are those bindings' own, and both are live on them.
 - **Problems.** The list of problems has every conflict and every unreachable binding of the audits that it's given, once each, and nothing else. Choosing the platforms to audit, ordering and wording the list, naming each problem's platforms, and the exit code are only tested.
@@ -94,6 +94,6 @@ The proofs are about calls that return, so they don't rule out a crash. Indexes 
 
 Only tested:
 - Reading each notation, a heading's screens and platforms, and a layout's cells. On generated files, just the wrong lines have to be reported.
-- That each label reads back as its own presses. This is tried for every key and combination of modifiers on four layouts, and for generated sequences on generated layouts.
+- That each label reads back as its own presses. This is tried for every key and combination of modifiers on four layouts, and for generated sequences on generated layouts. That a label never shows another key's character is tried on Turkish and Greek letters.
 - That renaming a screen changes only its name, and that an answer names no screen but `global` and those that were declared. These are tried on generated keymaps, with names of up to four words.
-- What the command prints, and its exit code. The whole answer is compared with a simple model's (src/model.tests) on generated keymaps of up to 12 bindings, with two layouts and any choice of platforms. The built program is also run on 100,000 bindings.
+- What the command prints, and its exit code. The whole answer is compared with a simple model's (src/model.tests) on generated keymaps of up to 12 bindings, with two layouts and any choice of platforms. The built program is also run on 100,000 bindings, and on 100,000 screens that share their keys.

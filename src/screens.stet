@@ -56,8 +56,8 @@ pub fn Screens.overlap(self, these: [Text], those: [Text]) -> Bool {
   these.any(a => those.any(b => @can_be_together(a, b)))
 }
 
-// Lists the screens that can be active with one of these. Gives up if that takes more than about
-// `limit` steps, or if it's every screen.
+// Lists the screens that can be active with one of these. Returns none if that would take more than
+// about `limit` steps, or if it's every screen.
 pub fn Screens.companions(self, these: [Text], limit: Int) -> Set<Text>? {
   claim if result is some(found) {
     every a in these {
