@@ -2,7 +2,17 @@
 import server/scenarios { CommandResult, run_command, write_file }
 import ./model
 
-const layout_table = "KeyK k K\nKeyC c C\nKeyE e E\nKeyQ q Q @\nSlash / ?\n"
+const layout_table = """
+  KeyK k K
+  KeyC c C
+  KeyE e E
+  KeyN n N
+  KeyQ q Q @
+  KeyX x X
+  Digit3 3 #
+  Equal = +
+  Slash / ?
+  """
 
 fn with_keymap(text: Str, scene: fn()) {
   scenarios.run(main, autostart: false, files: [("app", text), ("keys", layout_table)], scene)
@@ -67,6 +77,42 @@ test "a together: line with an = in it isn't taken for a binding" with scenarios
     expect run_command("app -l keys")
       == CommandResult { exit_code: 2, stderr: "app:2: a list of screens can't have an = in it\n" }
   })
+}
+
+fn expect_mistakes(keymap_text: Str, expected: [Text]) {
+  with_keymap(keymap_text, () => {
+    expect run_command("app --layout keys")
+      == CommandResult { exit_code: 2, stderr: expected.map(it => "app:{it}\n").join("") }
+  })
+}
+
+const lone_hash =
+  `a comment takes a whole line, and the # key can be written with a comma after it, as in "#, K"`
+
+test "a remark after a binding isn't read as more presses" with scenarios {
+  expect_mistakes("Down = Ctrl+N # next\nTop = Ctrl+N # home\n", [
+    "1: {lone_hash}",
+    "2: {lone_hash}",
+  ])
+}
+
+test "a remark doesn't turn a heading into a binding" with scenarios {
+  text = """
+    screens: find, settings
+    [find]
+    Keep = Ctrl+K
+    [settings]
+    [find] # key = F3
+    Clear = Ctrl+K
+    """
+  expect_mistakes(text, ["5: {lone_hash}"])
+}
+
+test "a screens: line with a remark is refused, and declares nothing" with scenarios {
+  expect_mistakes("screens: editor, find\t#\tthe bar\n[editor]\nKeep = Ctrl+K\n", [
+    "1: {lone_hash}",
+    `2: "editor" isn't in a "screens:" line above`,
+  ])
 }
 
 test "a file that's missing or isn't text is refused" with scenarios {
