@@ -179,6 +179,7 @@ fn names_in(list: Str) -> List<Text> {
 spec type Form = binding | heading | screens | together | unknown
 
 spec fn form_of(line: [u8]) -> Form {
+  if stands_alone('#', line) { return :unknown }
   if line.has('=') {
     return if line.starts_with("screens:") or line.starts_with("together:") {
       :unknown
@@ -190,6 +191,16 @@ spec fn form_of(line: [u8]) -> Form {
   if line.starts_with("[") { return :heading }
   if line.starts_with("screens:") { return :screens }
   if line.starts_with("together:") { :together } else { :unknown }
+}
+
+// Somewhere, the sign has a space or a tab on each side, and more than blanks after it.
+spec fn stands_alone(sign: u8, text: [u8]) -> Bool {
+  any at in 1..text.size - 1 {
+    text[at] == sign
+      and text[at - 1] is ' ' | '\t'
+      and text[at + 1] is ' ' | '\t'
+      and any later in at + 1..text.size { not text[later].is_space() }
+  }
 }
 
 spec fn names_both(line: Str, a: Text, b: Text) -> Bool {

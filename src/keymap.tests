@@ -203,4 +203,34 @@ test "a name can have any ASCII symbol but a comma or =" {
   expect keymap.screens.can_be_together(name, "find me")
 }
 
+// Most of these read as keys, platforms or screens, so a remark made of them could go unnoticed.
+table Piece | text: Str {
+  key       | "next"
+  press     | "Ctrl+K"
+  platform  | "mac"
+  screen    | "find"
+  comma     | ","
+  hash      | "#"
+  equals    | "="
+  open      | "["
+  close     | "]"
+  space     | " "
+  tab       | "\t"
+}
+
+fn spelled(pieces: [Piece]) -> Text { pieces.map(piece => piece.text).join("") }
+
+test "a line with a remark is reported, whatever the words are" (
+  gaps: [Gap; 2],
+  remark: List<Piece>,
+) {
+  words = spelled(remark)
+  if words.is_blank() { return }
+  for sample in Sample.all {
+    if sample is :blank | :comment { continue }
+    mistakes = mistakes_in("screens: find\n{sample.text}{gaps[0].text}#{gaps[1].text}{words}")
+    expect mistakes is [only] and only.starts_with("2: a comment takes a whole line")
+  }
+}
+
 test "any text is read or refused" (text: Text) { _ = mistakes_in(text) }
