@@ -3,7 +3,7 @@
 ## Open questions
 SPEC.md is silent on these. Each says what the program does today.
 
-- **Can a screen's name contain `=`?** No. A `screens:` or `together:` line with an `=` is a mistake, so an action's name can't start with either. Rule 7 is about names without `=` or a comma.
+- **Can a screen's name contain `=`?** No. A `screens:` or `together:` line with an `=` is a mistake, so an action's name can't start with either.
 - **Does a capital letter mean Shift?** No. `Ctrl+K` and `Ctrl+k` are the same, and so are `G` and `g`.
 - **Is `Cmd` the Windows key on a PC?** No. A binding that says `Cmd` can't be reached on Windows or Linux, nor one that says `Win` on a Mac. `Super` and `Meta` mean that key everywhere.
 - **Does an inner screen's binding override a global one?** No. Screens have no priority, so that's a clash.
@@ -11,7 +11,6 @@ SPEC.md is silent on these. Each says what the program does today.
 - **What if two keys type the same symbol?** The shortcut gets the easiest one, and isn't checked against the other.
 - **Does a Mac get its own layout?** No, one table serves every platform in a run. Apple's non-US layouts put some symbols elsewhere, so audit those with their own table and `--platform mac`.
 - **Does a Latin letter fall back to its US position on a layout without it, such as Russian?** No, it's reported as unreachable. Bind the position, as in `Ctrl+[KeyC]`.
-- **Can a comment follow something on a line?** No, since `#` is a key. One is usually refused, but not if it happens to read as keys: `Ctrl+N # next` is three presses, and `[find] # key = F3` is a binding, and no heading. To refuse them all, a lone `#` would need another spelling.
 - **Which key is `I` on a Turkish layout?** The `i` key, as in every other layout, though the key marked I types `ı`. Write `ı` for that one. `İ` means `i` too, even on a layout that has no `İ`.
 - **Is a keymap with no bindings a mistake?** No. It has no problems, and the exit code is 0.
 
@@ -22,8 +21,9 @@ SPEC.md is silent on these. Each says what the program does today.
 4. I'm never told of a conflict between screens that can't be active together, or between keys that differ.
 5. Pressing what a menu label says gives the keys of its binding.
 6. A line that can't be understood is reported with its number, and never skipped.
-7. Renaming a screen all through my keymap, to a name that no other screen has, changes nothing in the answer but that name and the table's padding, however many words the name has.
+7. Renaming a screen all through my keymap, to a name that no other screen has, changes nothing in the answer but that name and the table's padding, however many words the name has. A name can't have a comma, an `=` or a `#` that stands alone.
 8. I'm never told about a screen that I didn't declare, other than `global`, except to be told that it's a mistake.
+9. If I add ` # ` and any words to the end of a binding, a heading, or a `screens:` or `together:` line, that line is reported with its number, whatever the words are.
 
 ## Other rules
 - A Shift or AltGr that's both written and needed by the symbol counts once. So `Shift+/` is the same as `/` on a German layout, and on Windows so are `Ctrl+@` and `@`.
@@ -36,6 +36,7 @@ SPEC.md is silent on these. Each says what the program does today.
 - Problems are in the order of their first binding's line, and then the other's. An unreachable binding is reported once for each reason, and on each platform that's a reason for its first press that has no keys.
 - A sequence that's hidden is reported as hidden, and not also as unreachable. A binding that has no keys conflicts with nothing.
 - If either file has a mistake, all the mistakes are listed and nothing is audited.
+- A `screens:` line with a mistake declares nothing, so the lines that need its screens are reported too.
 - A file that isn't UTF-8 is refused with the number of each line that isn't, and its other mistakes aren't looked for.
 - A line in either file ends with LF, CR LF or a CR by itself. Unicode's other line separators don't end one.
 - The names of keys and platforms in the files aren't case-sensitive.

@@ -96,6 +96,13 @@ fn Reader.read_line(edit self, line: Line) {
         + if form_of(line.text) is :binding { [old @scope] } else { [] }
   }
 
+  if has_lone('#', line.text) {
+    fail BadLine {
+      message: "a comment takes a whole line, "
+        + `and the # key can be written with a comma after it, as in "#, K"`,
+    }
+  }
+
   if line.text.cut('=') is (action, some(written)) {
     if line.text.starts_with("screens:") or line.text.starts_with("together:") {
       fail BadLine { message: "a list of screens can't have an = in it" }
@@ -163,6 +170,16 @@ fn Reader.screens_in(self, list: Str) -> List<Text> {
 }
 
 const blanks = ascii_set(" \t")
+
+fn has_lone(sign: u8, text: [u8]) -> Bool {
+  claim result == stands_alone(sign, text)
+
+  for at in 1..text.trim_end().size - 1 {
+    if text[at] == sign and blanks.has(text[at - 1]) and blanks.has(text[at + 1]) { return true }
+  }
+
+  false
+}
 
 // Splits a list of screens at its commas, and drops empty and repeated names. Each name comes back
 // with one space between its words.

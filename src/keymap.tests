@@ -194,11 +194,18 @@ test "a name is accepted if it was declared whole, and only then" (
   }
 }
 
-test "a name can have any ASCII symbol but a comma or =" {
+test "a name can have any ASCII symbol but a comma, an = or a # that stands alone" {
   character = Char(u8(each(33..127)))
   if character is ',' | '=' { return }
   name = each("{character}", "{character}a b", "a {character} b", "a b{character}")
-  keymap = parse("screens: {name}, find me\ntogether: {name}, find me\n[{name}] on mac\nOpen = K")
+  text = "screens: {name}, find me\ntogether: {name}, find me\n[{name}] on mac\nOpen = K"
+  if name == "a # b" {
+    expect mistakes_in(text).map(mistake => "{mistake.cut(',').0}")
+      == [1, 2, 3].map(line => "{line}: a comment takes a whole line")
+    return
+  }
+
+  keymap = parse(text)
   expect keymap.bindings.map(it => it.scope) == [Scope { screens: [name], platforms: [:mac] }]
   expect keymap.screens.can_be_together(name, "find me")
 }

@@ -72,7 +72,7 @@ test "a comment doesn't swallow a file whose lines end with CR" with scenarios {
 }
 
 test "a together: line with an = in it isn't taken for a binding" with scenarios {
-  text = "screens: a, b\ntogether: a, b  # b = Ctrl+E\n[a]\nOpen = K\n[b]\nClose = K"
+  text = "screens: a, b\ntogether: a, b  #b = Ctrl+E\n[a]\nOpen = K\n[b]\nClose = K"
   with_keymap(text, () => {
     expect run_command("app -l keys")
       == CommandResult { exit_code: 2, stderr: "app:2: a list of screens can't have an = in it\n" }
@@ -113,6 +113,52 @@ test "a screens: line with a remark is refused, and declares nothing" with scena
     "1: {lone_hash}",
     `2: "editor" isn't in a "screens:" line above`,
   ])
+}
+
+test "a # can't stand alone in an action's name, or on a together: line" with scenarios {
+  expect_mistakes("screens: a, b\ntogether: a, b  # b = Ctrl+E\nGo to # 1 = F1", [
+    "2: {lone_hash}",
+    "3: {lone_hash}",
+  ])
+}
+
+test "a # that doesn't stand alone is a key, or part of a name" with scenarios {
+  text = "  # a # b = c = d\nTrash = # \nDone = C-x #\nMark = Ctrl+# K\n"
+    + "Go to tab #1 = F1\nC# build = F5\n"
+  with_keymap(text, () => {
+    expect run_command("app --layout keys --platform linux") == CommandResult {
+      stdout: """
+        Action        Screens  Linux
+        Trash         global   Shift+3
+        Done          global   Ctrl+X Shift+3
+        Mark          global   Ctrl+Shift+3 K
+        Go to tab #1  global   F1
+        C# build      global   F5
+
+        No problems found.
+
+        """,
+    }
+  })
+}
+
+test "a comma lets # start a sequence, and a layout or a label needs none" with scenarios {
+  with_keymap("Trash = #\nTag = #, K\n", () => {
+    write_file("keys", "KeyK k K\nBackslash # '\n")
+    expect run_command("app --layout keys --platform linux") == CommandResult {
+      exit_code: 1,
+      stdout: """
+        Action  Screens  Linux
+        Trash   global   #
+        Tag     global   # K
+
+        app:1: "Trash" (#) hides "Tag" (#, K) at line 2
+            on every screen: # on Linux
+        1 problem: 0 clashing, 1 hiding, 0 unreachable.
+
+        """,
+    }
+  })
 }
 
 test "a file that's missing or isn't text is refused" with scenarios {
