@@ -161,6 +161,12 @@ test "a comma lets # start a sequence, and a layout or a label needs none" with 
   })
 }
 
+const equals_in_heading = "a line that starts with [ is a heading, and can't have an = in it"
+
+test "a heading with an = in it isn't taken for a binding" with scenarios {
+  expect_mistakes("screens: find\n  [find] #key=F3\nClear = Ctrl+K\n", ["2: {equals_in_heading}"])
+}
+
 test "a file that's missing or isn't text is refused" with scenarios {
   with_keymap("", () => {
     expect run_command("app -l lost")
