@@ -30,6 +30,15 @@ pub fn parse(text: Str) -> Keymap {
       == lines.filter(line => form_of(line.text) is :binding).map(line => line.number)
   }
 
+  // A binding has the screens of the last line above it that starts with [.
+  claim if succeeds {
+    every binding in result.bindings {
+      any at in 0..lines.size {
+        lines[at].number == binding.line and binding.scope.screens == screens_below(lines[..at])
+      }
+    }
+  }
+
   // Two screens can be together exactly if a "together:" line names both, wherever that line is.
   claim if succeeds {
     every a: Text, b: Text {
@@ -64,6 +73,16 @@ pub fn parse(text: Str) -> Keymap {
       }
     }
 
+    invariant if mistakes.is_empty() {
+      reader.scope.screens == screens_below(lines[..at])
+        and every binding in reader.keymap.bindings {
+          any done in 0..at {
+            lines[done].number == binding.line
+              and binding.scope.screens == screens_below(lines[..done])
+          }
+        }
+    }
+
     reader.read_line(line) catch e {
       mistakes.push(Mistake { line: line.number, message: e.message })
     }
@@ -90,6 +109,7 @@ fn Reader.read_line(edit self, line: Line) {
 
   // A binding gets the scope that's in force, and only a heading changes that.
   claim if form_of(line.text) is not :heading { @scope == old @scope }
+  claim if succeeds and line.text.starts_with("[") { @scope.screens == bracketed_names(line.text) }
   claim if succeeds {
     @keymap.bindings.map(binding => binding.scope)
       == (old @keymap.bindings).map(binding => binding.scope)
@@ -198,7 +218,9 @@ spec type Form = binding | heading | screens | together | unknown
 spec fn form_of(line: [u8]) -> Form {
   if stands_alone('#', line) { return :unknown }
   if line.has('=') {
-    return if line.starts_with("screens:") or line.starts_with("together:") {
+    return if line.starts_with("[")
+        or line.starts_with("screens:")
+        or line.starts_with("together:") {
       :unknown
     } else {
       :binding
@@ -219,6 +241,17 @@ spec fn stands_alone(sign: u8, text: [u8]) -> Bool {
       and any later in at + 1..text.size { not text[later].is_space() }
   }
 }
+
+spec fn screens_below(lines: [Line]) -> [Text] {
+  last = lines.last() else return [screens.global]
+  if last.text.starts_with("[") {
+    bracketed_names(last.text)
+  } else {
+    screens_below(lines[..lines.size - 1])
+  }
+}
+
+spec fn bracketed_names(line: Str) -> [Text] { names_in(line.trim_prefix("[").cut_last(']').0) }
 
 spec fn names_both(line: Str, a: Text, b: Text) -> Bool {
   form_of(line) is :together

@@ -136,6 +136,7 @@ table Sample       | text: Str                  | verdict: Verdict {
   no_on            | "[global] for mac"         | :wrong
   unknown_platform | "[global] on mac, amiga"   | :wrong
   unknown_screen   | "[global, lost]"           | :wrong
+  equals_heading   | "[global] key=F3"          | :wrong
   equals_declared  | "screens: zoom=1"          | :wrong
   equals_together  | "together: global, zoom=1" | :wrong
   alone            | "together: global"         | :wrong
@@ -237,6 +238,21 @@ test "a line with a remark is reported, whatever the words are" (
     if sample is :blank | :comment { continue }
     mistakes = mistakes_in("screens: find\n{sample.text}{gaps[0].text}#{gaps[1].text}{words}")
     expect mistakes is [only] and only.starts_with("2: a comment takes a whole line")
+  }
+}
+
+test "a line that starts with [ sets the screens below it, or is reported" (
+  indent: Gap?,
+  ending: List<Piece>,
+) {
+  for start in ["[", "[find]", "[find] on mac"] {
+    text = "screens: find\n{indent?.text else ""}{start}{spelled(ending)}\nClear = K"
+    keymap = parse(text) catch e {
+      expect e.mistakes.map(mistake => mistake.line) == [2]
+      continue
+    }
+
+    expect keymap.bindings is [only] and only.scope.screens == ["find"]
   }
 }
 
