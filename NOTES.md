@@ -24,6 +24,7 @@ SPEC.md is silent on these. Each says what the program does today.
 7. Renaming a screen all through my keymap, to a name that no other screen has, changes nothing in the answer but that name and the table's padding, however many words the name has. A name can't have a comma, an `=` or a `#` that stands alone.
 8. I'm never told about a screen that I didn't declare, other than `global`, except to be told that it's a mistake.
 9. If I add ` # ` and any words to the end of a binding, a heading, or a `screens:` or `together:` line, that line is reported with its number, whatever the words are.
+10. A line that starts with `[` either sets the screens of the bindings below it, or is reported with its number.
 
 ## Other rules
 - A Shift or AltGr that's both written and needed by the symbol counts once. So `Shift+/` is the same as `/` on a German layout, and on Windows so are `Ctrl+@` and `@`.

@@ -34,7 +34,7 @@ pub fn parse(text: Str) -> Keymap {
   claim if succeeds {
     every binding in result.bindings {
       any at in 0..lines.size {
-        lines[at].number == binding.line and binding.scope.screens == screens_below(lines[..at])
+        lines[at].number == binding.line and is_in_force(binding.scope, lines, at)
       }
     }
   }
@@ -74,13 +74,11 @@ pub fn parse(text: Str) -> Keymap {
     }
 
     invariant if mistakes.is_empty() {
-      reader.scope.screens == screens_below(lines[..at])
-        and every binding in reader.keymap.bindings {
-          any done in 0..at {
-            lines[done].number == binding.line
-              and binding.scope.screens == screens_below(lines[..done])
-          }
+      is_in_force(reader.scope, lines, at) and every binding in reader.keymap.bindings {
+        any done in 0..at {
+          lines[done].number == binding.line and is_in_force(binding.scope, lines, done)
         }
+      }
     }
 
     reader.read_line(line) catch e {
@@ -109,7 +107,7 @@ fn Reader.read_line(edit self, line: Line) {
 
   // A binding gets the scope that's in force, and only a heading changes that.
   claim if form_of(line.text) is not :heading { @scope == old @scope }
-  claim if succeeds and line.text.starts_with("[") { @scope.screens == bracketed_names(line.text) }
+  claim if succeeds and line.text.starts_with("[") { has_screens_of(@scope, line.text) }
   claim if succeeds {
     @keymap.bindings.map(binding => binding.scope)
       == (old @keymap.bindings).map(binding => binding.scope)
@@ -124,6 +122,10 @@ fn Reader.read_line(edit self, line: Line) {
   }
 
   if line.text.cut('=') is (action, some(written)) {
+    if line.text.starts_with("[") {
+      fail BadLine { message: "a line that starts with [ is a heading, and can't have an = in it" }
+    }
+
     if line.text.starts_with("screens:") or line.text.starts_with("together:") {
       fail BadLine { message: "a list of screens can't have an = in it" }
     }
@@ -242,16 +244,22 @@ spec fn stands_alone(sign: u8, text: [u8]) -> Bool {
   }
 }
 
-spec fn screens_below(lines: [Line]) -> [Text] {
-  last = lines.last() else return [screens.global]
-  if last.text.starts_with("[") {
-    bracketed_names(last.text)
-  } else {
-    screens_below(lines[..lines.size - 1])
-  }
+// The scope has the screens of the last line before `at` that starts with [, or else is global.
+spec fn is_in_force(scope: Scope, lines: [Line], at: Int) -> Bool {
+  heading = last_heading(lines, at) else return scope.screens == [screens.global]
+  has_screens_of(scope, lines[heading].text)
 }
 
-spec fn bracketed_names(line: Str) -> [Text] { names_in(line.trim_prefix("[").cut_last(']').0) }
+spec fn last_heading(lines: [Line], at: Int) -> Int? {
+  claim if result is some(heading) { 0 <= heading < lines.size }
+
+  above = try lines.get(at - 1)
+  if above.text.starts_with("[") { at - 1 } else { last_heading(lines, at - 1) }
+}
+
+spec fn has_screens_of(scope: Scope, heading: Str) -> Bool {
+  heading.strip_prefix("[") is some(rest) and scope.screens == names_in(rest.cut_last(']').0)
+}
 
 spec fn names_both(line: Str, a: Text, b: Text) -> Bool {
   form_of(line) is :together

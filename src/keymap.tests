@@ -11,10 +11,10 @@ test "a binding gets the screens and platforms of the heading above it" {
     Zoom in = Ctrl+=
     # The next heading ends that limit on platforms.
     [find]
-    [beta] Tags = g #
+    Tags [beta] = g #
     """)
   expect keymap.bindings.map(it => "{it.line}|{it.action}|{it.written}")
-    == ["2|Quit|Mod+Q", "4|Zoom in|Ctrl+=", "7|[beta] Tags|g #"]
+    == ["2|Quit|Mod+Q", "4|Zoom in|Ctrl+=", "7|Tags [beta]|g #"]
   expect keymap.bindings.map(it => it.scope) == [
     Scope { screens: ["global"], platforms: Platform.all },
     Scope { screens: ["editor", "find"], platforms: [:windows, :linux] },

@@ -167,6 +167,10 @@ test "a heading with an = in it isn't taken for a binding" with scenarios {
   expect_mistakes("screens: find\n  [find] #key=F3\nClear = Ctrl+K\n", ["2: {equals_in_heading}"])
 }
 
+test "an action's name can't start with [" with scenarios {
+  expect_mistakes("[beta] Tags = g #", ["1: {equals_in_heading}"])
+}
+
 test "a file that's missing or isn't text is refused" with scenarios {
   with_keymap("", () => {
     expect run_command("app -l lost")
