@@ -171,6 +171,12 @@ test "an action's name can't start with [" with scenarios {
   expect_mistakes("[beta] Tags = g #", ["1: {equals_in_heading}"])
 }
 
+const lone_equals = "a name can't have an = in it, and the = key can be written Equal"
+
+test "an = in an action's name doesn't add a press" with scenarios {
+  expect_mistakes("Insert <= = Ctrl+K\nKeep = Ctrl+K\n", ["1: {lone_equals}"])
+}
+
 test "a file that's missing or isn't text is refused" with scenarios {
   with_keymap("", () => {
     expect run_command("app -l lost")
