@@ -219,7 +219,8 @@ spec type Form = binding | heading | screens | together | unknown
 
 spec fn form_of(line: [u8]) -> Form {
   if stands_alone('#', line) { return :unknown }
-  if line.has('=') {
+  if line.cut('=') is (_, some(rest)) {
+    if stands_alone('=', rest) { return :unknown }
     return if line.starts_with("[")
         or line.starts_with("screens:")
         or line.starts_with("together:") {

@@ -256,4 +256,18 @@ test "a line that starts with [ sets the screens below it, or is reported" (
   }
 }
 
+test "an action gets its whole name and its own keys, or is reported" (
+  gaps: [Gap; 2],
+  ending: List<Piece>,
+) {
+  name = "Insert{spelled(ending)}"
+  keymap = parse("{name}{gaps[0].text}={gaps[1].text}Ctrl+K") catch e {
+    expect ending.has(:equals) or ending.has(:hash)
+    expect e.mistakes.map(mistake => mistake.line) == [1]
+    return
+  }
+
+  expect keymap.bindings is [only] and only.action == name.trim() and only.written == "Ctrl+K"
+}
+
 test "any text is read or refused" (text: Text) { _ = mistakes_in(text) }
