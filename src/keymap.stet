@@ -130,6 +130,11 @@ fn Reader.read_line(edit self, line: Line) {
       fail BadLine { message: "a list of screens can't have an = in it" }
     }
 
+    // This comes before trimming, or it would miss the second = in "Insert <= = Ctrl+K".
+    if has_lone('=', written) {
+      fail BadLine { message: "a name can't have an = in it, and the = key can be written Equal" }
+    }
+
     @add_binding(line.number, action.trim(), written.trim())
   } else if line.text.strip_prefix("[") is some(heading) {
     @scope = @read_heading(heading)

@@ -177,6 +177,39 @@ test "an = in an action's name doesn't add a press" with scenarios {
   expect_mistakes("Insert <= = Ctrl+K\nKeep = Ctrl+K\n", ["1: {lone_equals}"])
 }
 
+test "the = key can't stand alone, even as the first press" with scenarios {
+  line = each("Reindent = = K", "Reindent=\t=\tK", "Zoom = Ctrl + = K", "== = K")
+  expect_mistakes(line, ["1: {lone_equals}"])
+}
+
+test "a later = that doesn't stand alone is a key" with scenarios {
+  text = "Zoom = Ctrl + =\nReindent = =, K\nLine = Equal =\nEven=C-x =\nExport [beta] = [KeyN]\n"
+  with_keymap(text, () => {
+    expect run_command("app --layout keys --platform linux") == CommandResult {
+      stdout: """
+        Action         Screens  Linux
+        Zoom           global   Ctrl+=
+        Reindent       global   = K
+        Line           global   = =
+        Even           global   Ctrl+X =
+        Export [beta]  global   N
+
+        No problems found.
+
+        """,
+    }
+  })
+}
+
+test "a line that breaks several rules gets the first one's message" with scenarios {
+  expect_mistakes("[a] = = K # b\nA = = K # b\n[a] = = K\nscreens: a = = K", [
+    "1: {lone_hash}",
+    "2: {lone_hash}",
+    "3: {equals_in_heading}",
+    "4: a list of screens can't have an = in it",
+  ])
+}
+
 test "a file that's missing or isn't text is refused" with scenarios {
   with_keymap("", () => {
     expect run_command("app -l lost")
