@@ -47,10 +47,24 @@ Comment = C-k C-c
 ```
 
 - `screens:` declares screens, before they're used. `global` is built in, and is always active.
-- A screen's name may have several words, as in `message list`, so only commas separate names. It's case-sensitive, and can have any character but `,` and `=`. Blanks around it don't count, and a run of spaces or tabs inside it counts as one space. Only the whole name counts, so `global search` is an ordinary screen.
+- A screen's name may have several words, as in `message list`, so only commas separate names. It's case-sensitive, and can have any character but `,`, `=` and a `#` that stands alone (see below). Blanks around it don't count, and a run of spaces or tabs inside it counts as one space. Only the whole name counts, so `global search` is an ordinary screen.
 - `together:` lists screens that can all be active at once. Two screens are apart unless one such line names both.
 - A heading gives the screens of the bindings below it, and after `on`, their platforms, separated by commas or spaces. Bindings above the first heading are global.
 - `ACTION = SHORTCUT` is a binding. To check against shortcuts that the system keeps, such as Alt+Tab, list them under `[global]`.
+
+### Remarks, brackets and equals signs
+
+`#`, `[` and `=` are keys too, so three rules settle what a line means. A sign *stands alone* if it has a space or a tab on each side, and something other than blanks follows it on its line.
+
+1. A comment takes a whole line. On any other line, a `#` that stands alone is a mistake, even in the name of an action or a screen. For the key, write a comma after it, as in `Tag = #, K`.
+2. A line that starts with `[`, after any blanks, is never a binding. If it has an `=`, it's a mistake, as a `screens:` or `together:` line with one is. So an action's name can't start with any of those three.
+3. A binding's first `=` ends the action's name, and a later `=` that stands alone is a mistake. For the key, write `Equal`, as in `Reindent = Equal K`.
+
+A line that breaks several of these gets the first one's message. A menu label can still be `# K` or `= K`, which a keymap has to spell as above.
+
+The rules have limits:
+- A `#` or a second `=` that doesn't stand alone may still be read as a key. That's what you want in `Done = C-x #` and `Zoom = Ctrl + =`. But `Down = Ctrl+N #, next` is three presses, and `Equal == Ctrl+K` is two.
+- A layout's row can't have a comment, since a `#` after a key's name is always a symbol.
 
 ## Shortcuts
 
@@ -80,11 +94,13 @@ Digit7     7     /  {
 Backquote  none  °
 ```
 
+If two keys type a symbol, only the easiest is checked: plain, then Shift, then AltGr, then both, and among equals the earliest row. The other can be bound by its position. So on a US layout with an extra `<` key, `Ctrl+<` means that key, and doesn't clash with `Ctrl+Shift+[Comma]`.
+
 ## What's proved and what's tested
 
 Proved, for every input:
-- **Lines.** Only blank lines and comments are dropped, and the rest stay in order. A keymap's line that has no `=`, and doesn't start with `[`, `screens:` or `together:`, is reported with its number, and so is a `screens:` or `together:` line that has an `=`. In files that are accepted, each line with `=` has become a binding, and each line of the layout a row. Splitting a file into lines, reading what's within a line, and that a file with no mistakes is accepted, are only tested.
-- **Screens.** Two screens can be active together exactly if they're the same, one is `global`, or a `together:` line names both, wherever that line is. Only a heading can change the screens and platforms that a binding gets. Splitting a line into names, and that bindings get those which their heading names, are only tested.
+- **Lines.** Only blank lines and comments are dropped, and the rest stay in order. A keymap's line that has no `=`, and doesn't start with `[`, `screens:` or `together:`, is reported with its number. So is one that starts with any of those and has an `=`, one with a `#` that stands alone, and one with an `=` that stands alone after its first. Which message it gets is only tested. In files that are accepted, each line with `=` has become a binding, and each line of the layout a row. Splitting a file into lines, reading what's within a line, and that a file with no mistakes is accepted, are only tested.
+- **Screens.** Two screens can be active together exactly if they're the same, one is `global`, or a `together:` line names both, wherever that line is. Only a heading can change the screens and platforms that a binding gets. In a keymap that's accepted, a binding has the screens that are named by the last line above it that starts with `[`, or `global` if there's none. Splitting a list into names, and that bindings get the platforms which their heading names, are only tested.
 - **Modifiers.** Reordering or repeating the modifiers of a press doesn't change its keys, or the reason that it has none. Recognizing their spellings, and the `+` or `-` between them, is only tested.
 - **Keys.** On each platform that it's meant for, a binding gets the keys of its own presses, in order. A symbol gets the easiest key that types it. The modifiers held are those that were written and those that the symbol's column needs, as the table above gives them for that platform, and no others. A binding has no keys exactly if the keyboard lacks one that it needs, and the kind of reason that's recorded is true.
 - **Conflicts.** The conflicts on a platform are exactly the pairs of bindings whose keys there are equal, or where one's are the start of the other's, on screens that can be active together. The screens that are chosen as an example are those bindings' own, and both are live on them.
@@ -93,7 +109,7 @@ Proved, for every input:
 The proofs are about calls that return, so they don't rule out a crash. Indexes and arithmetic that the compiler can't prove safe are checked at run time, and so is that a conflict has screens to give as an example.
 
 Only tested:
-- Reading each notation, a heading's screens and platforms, and a layout's cells. On generated files, just the wrong lines have to be reported.
+- Reading each notation, a heading's screens and platforms, and a layout's cells. On generated files, just the wrong lines have to be reported, and an action's name before ` = ` has to be read whole or reported.
 - That each label reads back as its own presses. This is tried for every key and combination of modifiers on four layouts, and for generated sequences on generated layouts. That a label never shows another key's character is tried on Turkish and Greek letters.
 - That renaming a screen changes only its name, and that an answer names no screen but `global` and those that were declared. These are tried on generated keymaps, with names of up to four words.
 - What the command prints, and its exit code. The whole answer is compared with a simple model's (src/model.tests) on generated keymaps of up to 12 bindings, with two layouts and any choice of platforms. The built program is also run on 100,000 bindings, and on 100,000 screens that share their keys.
