@@ -1,18 +1,7 @@
 # Notes
 
 ## Open questions
-SPEC.md is silent on these. Each says what the program does today.
-
-- **Can a screen's name contain `=`?** No. A `screens:` or `together:` line with an `=` is a mistake, so an action's name can't start with either.
-- **Does a capital letter mean Shift?** No. `Ctrl+K` and `Ctrl+k` are the same, and so are `G` and `g`.
-- **Is `Cmd` the Windows key on a PC?** No. A binding that says `Cmd` can't be reached on Windows or Linux, nor one that says `Win` on a Mac. `Super` and `Meta` mean that key everywhere.
-- **Does an inner screen's binding override a global one?** No. Screens have no priority, so that's a clash.
-- **Do two bindings with the same name and the same keys clash?** Yes, since two screens can each have a "Close" that does something different.
-- **What if two keys type the same symbol?** The shortcut gets the easiest one, and isn't checked against the other.
-- **Does a Mac get its own layout?** No, one table serves every platform in a run. Apple's non-US layouts put some symbols elsewhere, so audit those with their own table and `--platform mac`.
-- **Does a Latin letter fall back to its US position on a layout without it, such as Russian?** No, it's reported as unreachable. Bind the position, as in `Ctrl+[KeyC]`.
-- **Which key is `I` on a Turkish layout?** The `i` key, as in every other layout, though the key marked I types `ı`. Write `ı` for that one. `İ` means `i` too, even on a layout that has no `İ`.
-- **Is a keymap with no bindings a mistake?** No. It has no problems, and the exit code is 0.
+None.
 
 ## Rules that must always hold
 1. The order in which I write the modifiers never changes what a shortcut is.
@@ -27,8 +16,15 @@ SPEC.md is silent on these. Each says what the program does today.
 10. A line that starts with `[` either sets the screens of the bindings below it, or is reported with its number.
 
 ## Other rules
+- A capital letter doesn't mean Shift. `Ctrl+K` and `Ctrl+k` are the same, and so are `G` and `g`.
+- `I` and `İ` mean the `i` key on every layout, even a Turkish one, whose key marked I types `ı`. Write `ı` for that one.
+- A Latin letter is unreachable on a layout without it, such as Russian. Bind the position, as in `Ctrl+[KeyC]`.
+- A binding that says `Cmd` can't be reached on Windows or Linux, nor one that says `Win` on a Mac.
+- One layout serves every platform in a run. Apple's non-US layouts put some symbols elsewhere, so audit those with their own table and `--platform mac`.
+- Screens have no priority, so a screen's binding clashes with a global one, and doesn't override it.
+- Two bindings with the same name and the same keys clash, since two screens can each have a "Close" that does something different.
+- A keymap with no bindings has no problems, and the exit code is 0.
 - A Shift or AltGr that's both written and needed by the symbol counts once. So `Shift+/` is the same as `/` on a German layout, and on Windows so are `Ctrl+@` and `@`.
-- The easiest way to type a symbol is plain, then Shift, then AltGr, then both, and among equals the earliest row.
 - `DEL` in capitals is refused, with or without brackets, since it's Backspace in Emacs and Delete elsewhere. `Del` is Delete.
 - The `+` or `-` after a modifier's word or glyph may have blanks around it, as in `⌘ + K`. A blank that's only after it ends the press, so `Ctrl+ K` is missing a key, and `⌘+ K` is ⌘ with Plus, and then K.
 - A Mac has no Insert key. On Linux, a layout with no AltGr symbols has no AltGr key.

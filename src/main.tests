@@ -367,6 +367,30 @@ test "a problem on a platform that wasn't chosen doesn't count" with scenarios {
   })
 }
 
+test "a keymap with no bindings has no problems" with scenarios {
+  with_keymap(each("", "# None yet\nscreens: find\n[find]"), () => {
+    result = run_command("app -l keys")
+    expect result.exit_code == 0 and result.stdout.ends_with("\nNo problems found.\n")
+  })
+}
+
+test "only the easiest of two keys that type a symbol is checked" with scenarios {
+  with_keymap("Back = Ctrl+<\nOutdent = Ctrl+Shift+[Comma]", () => {
+    write_file("keys", "Comma , <\nLess <")
+    expect run_command("app -l keys").exit_code == 0
+    write_file("app", "Back = Ctrl+<\nOutdent = Ctrl+[Less]")
+    expect run_command("app -l keys").stdout.contains("1 problem: 1 clashing")
+  })
+}
+
+test "I and İ mean the i key, on a Turkish layout or any other" with scenarios {
+  rows = each("Dotless ı I\nDotted i İ", "Dotted i I")
+  with_keymap("Italic = {each("I", "İ")}\nInfo = [Dotted]", () => {
+    write_file("keys", rows)
+    expect run_command("app -l keys").stdout.contains("1 problem: 1 clashing")
+  })
+}
+
 test "control characters in a keymap don't reach the terminal" with scenarios {
   with_keymap("A\u{1b}[2J = K\nB = K", () => {
     expect not run_command("app -l keys").stdout.contains("\u{1b}")
