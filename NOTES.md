@@ -12,8 +12,10 @@ None.
 6. A line that can't be understood is reported with its number, and never skipped.
 7. Renaming a screen all through my keymap, to a name that no other screen has, changes nothing in the answer but that name and the table's padding, however many words the name has. A name can't have a comma, an `=` or a `#` that stands alone.
 8. I'm never told about a screen that I didn't declare, other than `global`, except to be told that it's a mistake.
-9. If I add ` # ` and any words to the end of a binding, a heading, or a `screens:` or `together:` line, that line is reported with its number, whatever the words are.
+9. If I add ` # ` and any words to the end of a binding, a heading, or a `screens:`, `together:` or `overrides:` line, that line is reported with its number, whatever the words are.
 10. A line that starts with `[` either sets the screens of the bindings below it, or is reported with its number.
+11. On each platform, every conflict that I'd be told of without my `overrides:` lines is told exactly once with them, as a problem or as an override, and nothing else is.
+12. If there are no problems, then whichever screens are active together, among the live bindings with the same keys exactly one overrides all the others.
 
 ## Other rules
 - A capital letter doesn't mean Shift. `Ctrl+K` and `Ctrl+k` are the same, and so are `G` and `g`.
@@ -21,7 +23,7 @@ None.
 - A Latin letter is unreachable on a layout without it, such as Russian. Bind the position, as in `Ctrl+[KeyC]`.
 - A binding that says `Cmd` can't be reached on Windows or Linux, nor one that says `Win` on a Mac.
 - One layout serves every platform in a run. Apple's non-US layouts put some symbols elsewhere, so audit those with their own table and `--platform mac`.
-- Screens have no priority, so a screen's binding clashes with a global one, and doesn't override it.
+- Only an `overrides:` line gives a screen priority. Without one, a screen's binding clashes with a global one.
 - Two bindings with the same name and the same keys clash, since two screens can each have a "Close" that does something different.
 - A keymap with no bindings has no problems, and the exit code is 0.
 - A Shift or AltGr that's both written and needed by the symbol counts once. So `Shift+/` is the same as `/` on a German layout, and on Windows so are `Ctrl+@` and `@`.
@@ -29,11 +31,13 @@ None.
 - The `+` or `-` after a modifier's word or glyph may have blanks around it, as in `⌘ + K`. A blank that's only after it ends the press, so `Ctrl+ K` is missing a key, and `⌘+ K` is ⌘ with Plus, and then K.
 - A Mac has no Insert key. On Linux, a layout with no AltGr symbols has no AltGr key.
 - A label names the keys to press, so `Mod+?` is `Ctrl+Shift+/`. A key that types nothing by itself, or whose symbol would mean another key, is labeled by position. A letter is shown as a capital unless that could be taken for another key, as with Turkish `i` and `ı`.
-- A conflict is reported for each pair of bindings, once for all its platforms, with one example of the screens on which it happens.
+- A conflict is reported for each pair of bindings, once for all its platforms, with one example of the screens on which it happens. If it's an override on some platforms and a clash on others, it's in both lists, each time with its own platforms.
 - Problems are in the order of their first binding's line, and then the other's. An unreachable binding is reported once for each reason, and on each platform that's a reason for its first press that has no keys.
+- Overrides are in the order of the winner's line, and then the other's. Their count has commas from 1,000 up, as the count of problems does.
 - A sequence that's hidden is reported as hidden, and not also as unreachable. A binding that has no keys conflicts with nothing.
 - If either file has a mistake, all the mistakes are listed and nothing is audited.
-- A `screens:` line with a mistake declares nothing, so the lines that need its screens are reported too.
+- A `screens:` line with a mistake declares nothing, so the lines that need its screens are reported too. Likewise a `together:` line with a mistake puts nothing together, so an `overrides:` line that needs it is reported too.
+- Any line that starts with `[` and is reported counts as a heading with a mistake. Up to the next heading, an `overrides:` line isn't checked against it.
 - A file that isn't UTF-8 is refused with the number of each line that isn't, and its other mistakes aren't looked for.
 - A line in either file ends with LF, CR LF or a CR by itself. Unicode's other line separators don't end one.
 - The names of keys and platforms in the files aren't case-sensitive.
