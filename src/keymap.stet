@@ -4,8 +4,13 @@ import ./screens { Screens }
 import ./shortcut { Stroke }
 import ./source { Invalid, Line, Mistake }
 
-// Where the bindings under one heading apply.
-pub data Scope { screens: List<Text>, platforms: List<Platform> }
+// Where the bindings under one heading apply, and the screens whose keys they're meant to take.
+// That list can be long, so the bindings share it.
+pub data Scope {
+  screens: List<Text>,
+  platforms: List<Platform>,
+  overrides: Frozen<Set<Text>> = Frozen.of(Set<Text>()),
+}
 
 // `written` is the shortcut as its author spelled it.
 pub data Binding { line: Int, action: Text, written: Text, strokes: List<Stroke>, scope: Scope }
@@ -105,8 +110,13 @@ fn Reader.read_line(edit self, line: Line) {
     }
   }
 
-  // A binding gets the scope that's in force, and only a heading changes that.
-  claim if form_of(line.text) is not :heading { @scope == old @scope }
+  // A binding gets the scope that's in force. Only a heading changes its screens and platforms, and
+  // only that or an "overrides:" line changes its list.
+  claim if form_of(line.text) is not :heading {
+    @scope.screens == old @scope.screens and @scope.platforms == old @scope.platforms
+  }
+
+  claim if form_of(line.text) is not :heading | :overrides { @scope == old @scope }
   claim if succeeds and line.text.starts_with("[") { has_screens_of(@scope, line.text) }
   claim if succeeds {
     @keymap.bindings.map(binding => binding.scope)
@@ -126,7 +136,9 @@ fn Reader.read_line(edit self, line: Line) {
       fail BadLine { message: "a line that starts with [ is a heading, and can't have an = in it" }
     }
 
-    if line.text.starts_with("screens:") or line.text.starts_with("together:") {
+    if line.text.starts_with("screens:")
+        or line.text.starts_with("together:")
+        or line.text.starts_with("overrides:") {
       fail BadLine { message: "a list of screens can't have an = in it" }
     }
 
@@ -147,8 +159,12 @@ fn Reader.read_line(edit self, line: Line) {
     }
 
     @keymap.screens.allow_together(group)
+  } else if line.text.strip_prefix("overrides:") is some(list) {
+    @read_overrides(list)
   } else {
-    fail BadLine { message: `expected "ACTION = SHORTCUT", "[SCREEN]", "screens:" or "together:"` }
+    fail BadLine {
+      message: `expected "ACTION = SHORTCUT", "[SCREEN]", "screens:", "together:" or "overrides:"`,
+    }
   }
 }
 
@@ -159,6 +175,12 @@ fn Reader.add_binding(edit self, line: Int, action: Str, written: Str) {
 
   strokes = shortcut.parse(written) catch e { fail BadLine { message: e.text() } }
   @keymap.bindings.push(Binding { line, action, written, strokes, scope: @scope })
+}
+
+fn Reader.read_overrides(edit self, list: Str) {
+  names = @screens_in(list)
+  if names.is_empty() { fail BadLine { message: "\"overrides:\" names no screen" } }
+  @scope.overrides = Frozen.of(Set.of(names))
 }
 
 const word_separators = ascii_set(", \t")
@@ -220,7 +242,7 @@ fn names_in(list: Str) -> List<Text> {
   names.into_list()
 }
 
-spec type Form = binding | heading | screens | together | unknown
+spec type Form = binding | heading | screens | together | overrides | unknown
 
 spec fn form_of(line: [u8]) -> Form {
   if stands_alone('#', line) { return :unknown }
@@ -228,7 +250,8 @@ spec fn form_of(line: [u8]) -> Form {
     if stands_alone('=', rest) { return :unknown }
     return if line.starts_with("[")
         or line.starts_with("screens:")
-        or line.starts_with("together:") {
+        or line.starts_with("together:")
+        or line.starts_with("overrides:") {
       :unknown
     } else {
       :binding
@@ -237,7 +260,8 @@ spec fn form_of(line: [u8]) -> Form {
 
   if line.starts_with("[") { return :heading }
   if line.starts_with("screens:") { return :screens }
-  if line.starts_with("together:") { :together } else { :unknown }
+  if line.starts_with("together:") { return :together }
+  if line.starts_with("overrides:") { :overrides } else { :unknown }
 }
 
 // Somewhere, the sign has a space or a tab on each side, and more than blanks after it.

@@ -97,7 +97,7 @@ test "every mistake is reported with its line" {
     `11: the shortcut is missing a key`,
     `12: "Crtl+S" isn't a key, or modifiers followed by a key`,
     `13: DEL is Backspace in Emacs and Delete elsewhere, so write one of those`,
-    `14: expected "ACTION = SHORTCUT", "[SCREEN]", "screens:" or "together:"`,
+    `14: expected "ACTION = SHORTCUT", "[SCREEN]", "screens:", "together:" or "overrides:"`,
   ]
 }
 
@@ -109,11 +109,61 @@ test "a line that only resembles a known form is a mistake" {
     "screens",
     "Screens: a",
     "together a, b",
+    "override: a",
+    "Overrides: a",
     "Save: K",
     "; note",
   )
   expect mistakes_in("screens: editor, a, b\n{line}\nSave = K")
-    == [`2: expected "ACTION = SHORTCUT", "[SCREEN]", "screens:" or "together:"`]
+    == [`2: expected "ACTION = SHORTCUT", "[SCREEN]", "screens:", "together:" or "overrides:"`]
+}
+
+test "an overrides: line lasts up to the next one, or the next heading" {
+  keymap = parse("""
+    screens: editor, find bar, list
+    together: editor, find bar
+    [find bar] on mac
+    Above = A
+    overrides: editor, global
+    First = B
+    screens: other
+    together: list, other
+    Second = C
+    overrides: , editor ,editor,
+    Replaced = D
+    [find bar]
+    Ended = E
+    [editor]
+    overrides:find \t bar
+    Spaced = F
+    """)
+  expect keymap.bindings.map(it => it.scope.overrides.keys().join("|"))
+    == ["", "editor|global", "editor|global", "editor", "", "find bar"]
+  expect keymap.bindings[..4].all(it => it.scope.screens == ["find bar"])
+  expect keymap.bindings[..4].all(it => it.scope.platforms == [:mac])
+}
+
+test "an overrides: line is a list of screens that were declared above" {
+  text = """
+    screens: find
+    [find]
+    overrides:
+    overrides: , ,
+    overrides: global, editor
+    overrides: global = K
+    overrides:global=K
+    overrides: global # for now
+    screens: editor
+    together: editor, find
+    """
+  expect mistakes_in(text).map(mistake => "{mistake.cut(',').0}") == [
+    `3: "overrides:" names no screen`,
+    `4: "overrides:" names no screen`,
+    `5: "editor" isn't in a "screens:" line above`,
+    `6: a list of screens can't have an = in it`,
+    `7: a list of screens can't have an = in it`,
+    `8: a comment takes a whole line`,
+  ]
 }
 
 // `if_declared` lines are right only below a line that declares the screen find.
@@ -139,6 +189,8 @@ table Sample       | text: Str                  | verdict: Verdict {
   equals_heading   | "[global] key=F3"          | :wrong
   equals_declared  | "screens: zoom=1"          | :wrong
   equals_together  | "together: global, zoom=1" | :wrong
+  equals_overrides | "overrides: global = K"    | :wrong
+  no_overrides     | "overrides:"               | :wrong
   alone            | "together: global"         | :wrong
 }
 

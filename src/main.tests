@@ -66,7 +66,8 @@ test "a comment doesn't swallow a file whose lines end with CR" with scenarios {
   with_keymap("# Shortcuts\rSave = K\rQuit Q\r", () => {
     expect run_command("app -l keys") == CommandResult {
       exit_code: 2,
-      stderr: `app:3: expected "ACTION = SHORTCUT", "[SCREEN]", "screens:" or "together:"` + "\n",
+      stderr: `app:3: expected "ACTION = SHORTCUT", "[SCREEN]", "screens:", "together:" or "overrides:"`
+        + "\n",
     }
   })
 }
