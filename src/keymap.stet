@@ -16,7 +16,14 @@ pub data Scope {
 pub data Binding { line: Int, action: Text, written: Text, strokes: List<Stroke>, scope: Scope }
 pub data Keymap { screens: Screens, bindings: List<Binding> }
 
-type Reader { keymap: Keymap, declared: Set<Text>, scope: Scope }
+type Reader {
+  keymap: Keymap,
+  declared: Set<Text>,
+  scope: Scope,
+  has_bad_heading: Bool = false,       // If so, `scope` is left over from an earlier one.
+  unchecked: List<(Int, Scope)> = [],  // The number of each "overrides:" line, and what it set.
+}
+
 type BadLine { message: Text }
 
 pub fn parse(text: Str) -> Keymap {
@@ -88,10 +95,12 @@ pub fn parse(text: Str) -> Keymap {
 
     reader.read_line(line) catch e {
       mistakes.push(Mistake { line: line.number, message: e.message })
+      if line.text.starts_with("[") { reader.has_bad_heading = true }
     }
   }
 
-  if not mistakes.is_empty() { fail Invalid { mistakes } }
+  mistakes.append(reader.overrides_that_never_meet())
+  if not mistakes.is_empty() { fail Invalid { mistakes: mistakes.sorted_by(it => it.line) } }
   reader.keymap
 }
 
@@ -150,6 +159,7 @@ fn Reader.read_line(edit self, line: Line) {
     @add_binding(line.number, action.trim(), written.trim())
   } else if line.text.strip_prefix("[") is some(heading) {
     @scope = @read_heading(heading)
+    @has_bad_heading = false
   } else if line.text.strip_prefix("screens:") is some(list) {
     @declared.extend(names_in(list))
   } else if line.text.strip_prefix("together:") is some(list) {
@@ -160,7 +170,7 @@ fn Reader.read_line(edit self, line: Line) {
 
     @keymap.screens.allow_together(group)
   } else if line.text.strip_prefix("overrides:") is some(list) {
-    @read_overrides(list)
+    @read_overrides(line.number, list)
   } else {
     fail BadLine {
       message: `expected "ACTION = SHORTCUT", "[SCREEN]", "screens:", "together:" or "overrides:"`,
@@ -177,10 +187,33 @@ fn Reader.add_binding(edit self, line: Int, action: Str, written: Str) {
   @keymap.bindings.push(Binding { line, action, written, strokes, scope: @scope })
 }
 
-fn Reader.read_overrides(edit self, list: Str) {
+fn Reader.read_overrides(edit self, line: Int, list: Str) {
   names = @screens_in(list)
   if names.is_empty() { fail BadLine { message: "\"overrides:\" names no screen" } }
   @scope.overrides = Frozen.of(Set.of(names))
+  if @has_bad_heading { return }
+
+  if @scope.screens.has(screens.global) {
+    fail BadLine {
+      message: `"overrides:" needs a heading above it that doesn't have global, `
+        + "or what it overrode could never be reached",
+    }
+  }
+
+  if @scope.screens.first_where(screen => @scope.overrides.has(screen)) is some(own) {
+    fail BadLine { message: "\"{own}\" is one of this heading's own screens" }
+  }
+
+  @unchecked.push((line, @scope))
+}
+
+// This has to wait for the end of the file, since a "together:" line counts wherever it is.
+fn Reader.overrides_that_never_meet(self) -> List<Mistake> {
+  @unchecked.filter_map(((line, scope)) => {
+    names = scope.overrides.keys()
+    apart = try names.first_where(name => not @keymap.screens.overlap(scope.screens, [name]))
+    Mistake { line, message: "\"{apart}\" can't be active with any of this heading's screens" }
+  })
 }
 
 const word_separators = ascii_set(", \t")

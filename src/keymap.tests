@@ -166,6 +166,61 @@ test "an overrides: line is a list of screens that were declared above" {
   ]
 }
 
+const needs_heading = `"overrides:" needs a heading above it that doesn't have global, `
+  + "or what it overrode could never be reached"
+
+test "an overrides: line has to suit its heading, and the mistakes stay in order" {
+  text = """
+    screens: editor, find, list, settings
+    overrides: editor
+    [find, global]
+    overrides: editor
+    [find, list]
+    overrides: global, list
+    overrides: editor, settings
+    overrides: editor, global
+    Save =
+    overrides: settings, find
+    together: list, editor
+    together: editor, settings
+    """
+  expect mistakes_in(text) == [
+    "2: {needs_heading}",
+    "4: {needs_heading}",
+    `6: "list" is one of this heading's own screens`,
+    `7: "settings" can't be active with any of this heading's screens`,
+    `9: the shortcut is missing a key`,
+    `10: "find" is one of this heading's own screens`,
+  ]
+}
+
+test "below a heading with a mistake, an overrides: line is only checked by itself" {
+  above = each("", "[global]", "[find]", "[list]")
+  heading = each("[fnid]", "[find", "[]", "[find] on amiga", "[find] # bar", "[find] = K")
+  text = """
+    screens: find, list
+    {above}
+    {heading}
+    overrides: find
+    overrides: list, global
+    overrides: lost
+    overrides:
+    overrides: find = K
+    [find]
+    overrides: find
+    overrides: list
+    """
+  expect mistakes_in(text).map(mistake => "{mistake.cut(':').0}")
+    == ["3", "6", "7", "8", "10", "11"]
+}
+
+test "a together: line with a mistake doesn't let a screen be overridden" {
+  expect mistakes_in("screens: a, b\n[a]\noverrides: b\ntogether: a, b, c") == [
+    `3: "b" can't be active with any of this heading's screens`,
+    `4: "c" isn't in a "screens:" line above`,
+  ]
+}
+
 // `if_declared` lines are right only below a line that declares the screen find.
 type Verdict = right | if_declared | wrong
 

@@ -211,6 +211,39 @@ test "a line that breaks several rules gets the first one's message" with scenar
   ])
 }
 
+test "a screen can't override one that it's never active with" with scenarios {
+  text = """
+    screens: editor, suggest
+    [editor]
+    New line = Enter
+    [suggest]
+    overrides: global, editor
+    Accept = Enter
+    """
+  expect_mistakes(text, [`5: "editor" can't be active with any of this heading's screens`])
+}
+
+test "a heading that has global can't override" with scenarios {
+  text = "screens: editor, find\ntogether: editor, find\n[find, global]\noverrides: editor\n"
+  expect_mistakes(text + "Close = Esc\n", [
+    `4: "overrides:" needs a heading above it that doesn't have global, `
+      + "or what it overrode could never be reached",
+  ])
+}
+
+test "a heading can't override one of its own screens" with scenarios {
+  text = """
+    screens: editor, find
+    together: editor, find
+    [editor, find]
+    Cancel = Esc
+
+    overrides: editor
+    Close = Esc
+    """
+  expect_mistakes(text, [`6: "editor" is one of this heading's own screens`])
+}
+
 test "a file that's missing or isn't text is refused" with scenarios {
   with_keymap("", () => {
     expect run_command("app -l lost")
