@@ -2,12 +2,19 @@
 import ./conflict { Conflict, Entry }
 import ./keymap { Binding, Keymap }
 import ./layout { Layout }
+import ./override { Override }
 import ./press { Obstacle, Platform, Press }
 
 pub type Resolution = keys(List<Press>) | impossible(Obstacle) | other_platform
 
 // There's a resolution for each binding, in the keymap's order, and conflicts name those positions.
-pub data Audit { platform: Platform, resolutions: List<Resolution>, conflicts: Set<Conflict> }
+// A conflict is in `conflicts` even if it's an override.
+pub data Audit {
+  platform: Platform,
+  resolutions: List<Resolution>,
+  conflicts: Set<Conflict>,
+  overrides: Set<Override>,
+}
 
 pub fn run(keymap: Keymap, platform: Platform, layout: Layout) -> Audit {
   claim result.platform == platform
@@ -58,7 +65,9 @@ pub fn run(keymap: Keymap, platform: Platform, layout: Layout) -> Audit {
     screens: keymap.bindings[at].scope.screens,
   })
 
-  Audit { platform, resolutions, conflicts: conflict.find(entries, keymap.screens) }
+  conflicts = conflict.find(entries, keymap.screens)
+  overrides = override.find(keymap, conflicts)
+  Audit { platform, resolutions, conflicts, overrides }
 }
 
 spec fn is_resolution_of(
