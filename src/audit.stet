@@ -16,6 +16,12 @@ pub data Audit {
   overrides: Set<Override>,
 }
 
+pub fn Audit.is_problem(self, conflict: Conflict) -> Bool {
+  @conflicts.has(conflict)
+    and not @overrides.has(Override { winner: conflict.first, loser: conflict.second })
+    and not @overrides.has(Override { winner: conflict.second, loser: conflict.first })
+}
+
 pub fn run(keymap: Keymap, platform: Platform, layout: Layout) -> Audit {
   claim result.platform == platform
   claim result.resolutions.size == keymap.bindings.size

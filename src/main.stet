@@ -52,10 +52,13 @@ fn main() -> u8 {
 
   audits = options.chosen_platforms().map(platform => audit.run(app, platform, keyboard))
   findings = Report { file_name: options.keymap.text(), keymap: app, layout: keyboard, audits }
+  overrides = findings.overrides()
   problems = findings.problems()
   io.with_stdout(add => {
     add(findings.labels())
     add("\n")
+    for override in overrides { add(findings.describe_override(override)) }
+    add(report.override_count(overrides))
     for problem in problems { add(findings.describe(problem)) }
     add(report.summary(problems))
   }) catch e {

@@ -6,6 +6,7 @@ import ./conflict { Conflict }
 import ./keymap { Binding, Keymap }
 import ./label
 import ./layout { Layout }
+import ./override { Override }
 import ./press { Obstacle }
 import ./screens
 
@@ -34,6 +35,13 @@ fn Report.label_in(self, audit: Audit, binding: Int) -> Text {
     :impossible(_) => "(no keys)"
     :other_platform => "n/a"
   }
+}
+
+// Lists each override once, however many platforms have it, in the order of the winners.
+pub fn Report.overrides(self) -> List<Override> {
+  var overrides = Set<Override>()
+  for audit in @audits { overrides.add_all(audit.overrides) }
+  overrides.into_list().sorted_by(it => (it.winner, it.loser))
 }
 
 // Lists each problem once, however many platforms have it, in the keymap's order.
@@ -70,10 +78,10 @@ fn add_problems(edit problems: Set<Problem>, audit: Audit) {
     invariant every problem: Problem {
       problems.has(problem)
         == ((old problems).has(problem)
-          or (problem is :conflict(found) and audit.conflicts.has(found) and not _rest.has(found)))
+          or (problem is :conflict(found) and audit.is_problem(found) and not _rest.has(found)))
     }
 
-    problems.add(:conflict(conflict))
+    if audit.is_problem(conflict) { problems.add(:conflict(conflict)) }
   }
 
   for at, resolution in audit.resolutions {
@@ -84,6 +92,8 @@ fn add_problems(edit problems: Set<Problem>, audit: Audit) {
 spec fn is_found_by(problem: Problem, audit: Audit) -> Bool {
   match problem {
     :conflict(conflict) => audit.conflicts.has(conflict)
+      and not audit.overrides.has(Override { winner: conflict.first, loser: conflict.second })
+      and not audit.overrides.has(Override { winner: conflict.second, loser: conflict.first })
     :unreachable(binding, obstacle) =>
       0 <= binding < audit.resolutions.size and audit.resolutions[binding] == :impossible(obstacle)
   }
@@ -96,6 +106,24 @@ pub fn Report.describe(self, problem: Problem) -> Text {
     :unreachable(binding, obstacle) => @describe_unreachable(binding, obstacle)
   }
 
+  two_lines(headline, detail)
+}
+
+// Returns two lines: which binding wins over which, and then where.
+pub fn Report.describe_override(self, override: Override) -> Text {
+  winner = @keymap.bindings[override.winner]
+  loser = @keymap.bindings[override.loser]
+  headline = if winner.strokes.size == loser.strokes.size {
+    "{@introduce(winner)} overrides {mention(loser)}"
+  } else {
+    "{@introduce(winner)} hides {mention(loser)}, on purpose"
+  }
+
+  keys = @keys_on_platforms(override.winner, audit => audit.overrides.has(override))
+  two_lines(headline, "{@describe_occasion(winner, loser)}: {keys}")
+}
+
+fn two_lines(headline: Str, detail: Str) -> Text {
   "{printf.replace_control_chars(headline)}\n    {printf.replace_control_chars(detail)}\n"
 }
 
@@ -107,24 +135,27 @@ fn Report.describe_conflict(self, conflict: Conflict) -> (Text, Text) {
     :hides => "hides"
   }
 
+  keys = @keys_on_platforms(conflict.first, audit => audit.is_problem(conflict))
+  ("{@introduce(first)} {verb} {mention(second)}", "{@describe_occasion(first, second)}: {keys}")
+}
+
+// Words a binding's keys on some of the platforms, as in "⌘K on Mac; Ctrl+K on Linux".
+fn Report.keys_on_platforms(self, binding: Int, is_included: fn(Audit) -> Bool) -> Text {
   var platforms_by_label = Map<Text, List<Text>>()
   for audit in @audits {
-    if not audit.conflicts.has(conflict) { continue }
-    platforms_by_label.get_or_insert(@label_in(audit, conflict.first), [])
-      .push(audit.platform.title)
+    if not is_included(audit) { continue }
+    platforms_by_label.get_or_insert(@label_in(audit, binding), []).push(audit.platform.title)
   }
 
-  occasion: Text = match @occasion(first.scope.screens, second.scope.screens) {
+  platforms_by_label.map((label, platforms) => "{label} on {listed(platforms)}").join("; ")
+}
+
+fn Report.describe_occasion(self, first: Binding, second: Binding) -> Text {
+  match @occasion(first.scope.screens, second.scope.screens) {
     :every_screen => "on every screen"
     :one_screen(screen) => "in {screen}"
     :two_screens(a, b) => "while {a} and {b} are both active"
   }
-
-  keys = platforms_by_label.map((label, platforms) => "{label} on {listed(platforms)}").join("; ")
-  (
-    "{@introduce(first)} {verb} \"{second.action}\" ({second.written}) at line {second.line}",
-    "{occasion}: {keys}",
-  )
 }
 
 fn Report.describe_unreachable(self, binding: Int, obstacle: Obstacle) -> (Text, Text) {
@@ -150,6 +181,10 @@ fn Report.describe_unreachable(self, binding: Int, obstacle: Obstacle) -> (Text,
 
 fn Report.introduce(self, binding: Binding) -> Text {
   "{@file_name}:{binding.line}: \"{binding.action}\" ({binding.written})"
+}
+
+fn mention(binding: Binding) -> Text {
+  "\"{binding.action}\" ({binding.written}) at line {binding.line}"
 }
 
 type Occasion = every_screen | one_screen(Text) | two_screens(Text, Text)
@@ -182,6 +217,11 @@ fn Report.occasion(self, these: [Text], those: [Text]) -> Occasion {
 fn listed(names: [Text]) -> Text {
   last = names.size - 1
   if last == 0 { names[0] } else { "{names[..last].join(", ")} and {names[last]}" }
+}
+
+// Ends the list of overrides, if there is one.
+pub fn override_count(overrides: [Override]) -> Text {
+  if overrides.is_empty() { "" } else { "{overrides.size.with_noun("override", "overrides")}.\n\n" }
 }
 
 pub fn summary(problems: [Problem]) -> Text {
