@@ -730,6 +730,70 @@ test "a circle on one platform leaves the overrides on another" with scenarios {
   })
 }
 
+test "a problem's example is a pair of screens that nobody lists" with scenarios {
+  text = """
+    screens: editor, find, settings, suggest
+    together: editor, find, suggest
+    [editor, find]
+    Cancel = Esc
+    [editor, settings]
+    Indent = Tab
+    [suggest]
+    overrides: editor
+    Hide = Esc
+    Accept = Tab
+    Details = F1
+    Docs = F1
+    """
+  with_keymap(text, () => {
+    expect run_command("app --layout keys --platform linux") == CommandResult {
+      exit_code: 1,
+      stdout: """
+        Action   Screens           Linux
+        Cancel   editor, find      Esc
+        Indent   editor, settings  Tab
+        Hide     suggest           Esc
+        Accept   suggest           Tab
+        Details  suggest           F1
+        Docs     suggest           F1
+
+        app:10: "Accept" (Tab) overrides "Indent" (Tab) at line 6
+            while suggest and editor are both active: Tab on Linux
+        1 override.
+
+        app:4: "Cancel" (Esc) clashes with "Hide" (Esc) at line 9
+            while find and suggest are both active: Esc on Linux
+        app:11: "Details" (F1) clashes with "Docs" (F1) at line 12
+            in suggest: F1 on Linux
+        2 problems: 2 clashing, 0 hiding, 0 unreachable.
+
+        """,
+    }
+  })
+}
+
+test "an example passes over a screen that either binding lists, even global" with scenarios {
+  text = """
+    screens: a, b, c
+    together: a, b, c
+    [global, a]
+    Keep = K
+    [b]
+    overrides: global, c
+    Kill = K
+    Cut = C
+    [c, a]
+    Copy = C X
+    """
+  expect_problems(text, """
+    app:4: "Keep" (K) clashes with "Kill" (K) at line 7
+        while a and b are both active: K on Mac, Windows and Linux
+    app:8: "Cut" (C) hides "Copy" (C X) at line 10
+        while b and a are both active: C on Mac, Windows and Linux
+    2 problems: 1 clashing, 1 hiding, 0 unreachable.
+    """)
+}
+
 test "control characters in an override don't reach the terminal" with scenarios {
   text = "screens: a\u{1b}\nA\u{1b} = K\n[a\u{1b}]\noverrides: global\nB\u{1b} = K"
   with_keymap(text, () => {

@@ -3,7 +3,7 @@ import printf
 import unicode
 import ./audit { Audit }
 import ./conflict { Conflict }
-import ./keymap { Binding, Keymap }
+import ./keymap { Binding, Keymap, Scope }
 import ./label
 import ./layout { Layout }
 import ./override { Override }
@@ -151,7 +151,7 @@ fn Report.keys_on_platforms(self, binding: Int, is_included: fn(Audit) -> Bool) 
 }
 
 fn Report.describe_occasion(self, first: Binding, second: Binding) -> Text {
-  match @occasion(first.scope.screens, second.scope.screens) {
+  match @example(first.scope, second.scope) {
     :every_screen => "on every screen"
     :one_screen(screen) => "in {screen}"
     :two_screens(a, b) => "while {a} and {b} are both active"
@@ -188,6 +188,14 @@ fn mention(binding: Binding) -> Text {
 }
 
 type Occasion = every_screen | one_screen(Text) | two_screens(Text, Text)
+
+// Chooses screens that neither binding lists, if it can, since that shows what a list is missing.
+fn Report.example(self, first: Scope, second: Scope) -> Occasion {
+  these = first.screens.filter(screen => not second.overrides.has(screen))
+  those = second.screens.filter(screen => not first.overrides.has(screen))
+  if @keymap.screens.overlap(these, those) { return @occasion(these, those) }
+  @occasion(first.screens, second.screens)
+}
 
 // Finds one occasion on which both bindings are live, with as few screens as it can.
 fn Report.occasion(self, these: [Text], those: [Text]) -> Occasion {
