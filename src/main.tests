@@ -802,23 +802,35 @@ test "control characters in an override don't reach the terminal" with scenarios
   })
 }
 
+fn expect_list(lines: [Str], findings: [model.Finding], last_line: Str) {
+  expect lines.size == 2 * findings.size + 1
+  for at, finding in findings {
+    expect lines[2 * at] == finding.headline
+    expect finding.details.has(lines[2 * at + 1])
+  }
+
+  expect lines[2 * findings.size] == last_line
+}
+
 fn expect_models_answer(app: model.App, keyboard: model.Keyboard, named: [model.Platform]) {
   options = named.map(platform => " -p {platform.name}").join("")
   result = run_command("app -l keys{options}")
   (cells, printed) = cells_and_problems(result.stdout)
-  lines = printed.lines()
+  var lines = printed.lines()
 
   platforms = model.Platform.all.filter(platform => named.is_empty() or named.has(platform))
   expected = model.Run { app, keyboard, platforms }
   problems = expected.problems()
+  overrides = expected.overrides()
   expect cells == expected.cells()
-  expect lines.size == 2 * problems.size + 1
-  for at, problem in problems {
-    expect lines[2 * at] == problem.headline
-    expect problem.details.has(lines[2 * at + 1])
+  if not overrides.is_empty() {
+    count = if overrides.size == 1 { "1 override." } else { "{overrides.size} overrides." }
+    (listed, some(rest)) = printed.cut_text("\n\n") else panic("a blank line ends the overrides")
+    expect_list(listed.lines(), overrides, count)
+    lines = rest.lines()
   }
 
-  expect lines[2 * problems.size] == model.summary(problems)
+  expect_list(lines, problems, model.summary(problems))
   expect result.exit_code == if problems.is_empty() { 0 } else { 1 }
   expect result.stderr == ""
 }
@@ -834,6 +846,44 @@ test "the whole answer matches a simple model's" (
     expect_models_answer(app, keyboard, [])
     expect_models_answer(app, keyboard, named)
     for platform in model.Platform.all { expect_models_answer(app, keyboard, [platform]) }
+  })
+}
+
+test "screens that list one another get the model's answer" (rivals: model.Rivals) with scenarios {
+  app = model.App(rivals.drawn())
+  with_keymap(app.text, () => {
+    write_file("keys", model.Keyboard.full.rows)
+    expect_models_answer(app, :full, [])
+  })
+}
+
+// Lists the two line numbers of each conflict in an answer, whether it's a problem or an override.
+fn pairs_told_in(stdout: Str) -> List<List<Text>> {
+  stdout.lines()
+    .filter_map(line => {
+      (headline, other) = line.trim_suffix(", on purpose").cut_text(" at line ")
+      pair: List<Text> = [headline.trim_prefix("app:").cut(':').0, try other]
+      pair.sorted()
+    })
+    .sorted()
+}
+
+test "overrides: lines neither lose a conflict nor add one" (
+  drawn: model.Drawn,
+  rivals: model.Rivals,
+) with scenarios {
+  with_keymap("", () => {
+    write_file("keys", model.Keyboard.full.rows)
+    for text in [model.App(drawn).text, model.App(rivals.drawn()).text] {
+      write_file("app", text)
+      write_file("plain", text.replace("overrides:", "#"))
+      for platform in model.Platform.all {
+        told = run_command("app -l keys -p {platform.name}").stdout
+        plain = run_command("plain -l keys -p {platform.name}").stdout.replace("plain:", "app:")
+        expect pairs_told_in(told) == pairs_told_in(plain)
+        expect cells_and_problems(told).0 == cells_and_problems(plain).0
+      }
+    }
   })
 }
 

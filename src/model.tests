@@ -59,25 +59,53 @@ type Heading { screens: Screens, platforms: Platforms }
 
 // A binding, with the lines around it. `picks` are its presses, as positions in the vocabulary.
 type Picks = List<u8> where 1 <= it.size <= 3
-type Sample { heading: Heading?, picks: Picks, together_below: Screens }
+type Sample { heading: Heading?, overrides: Screens?, picks: Picks, together_below: Screens }
 type Samples = List<Sample> where it.size <= 12
 
 // An app's bindings draw on one vocabulary, so that when that's small, they often conflict.
 type Vocabulary = List<Spelling> where 1 <= it.size <= 12
 pub type Drawn { vocabulary: Vocabulary, together_first: [Screens; 2], samples: Samples }
 
-type Binding { line: Int, spellings: List<Spelling>, screens: List<Text>, platforms: Platforms }
+// A binding for each screen, with a flag for each screen that it lists. Its keys are the same as
+// the others' except perhaps on a Mac, so circles are common here, and rare in a plain Drawn.
+pub type Rivals { lists: [[Bool; 5]; 5], uses_mod: [Bool; 5] }
+
+pub fn Rivals.drawn(self) -> Drawn {
+  samples = List.filled_by(5, at => {
+    listed = Screen.all.filter(screen => @lists[at][Int(screen)])
+    Sample {
+      heading: Heading { screens: [Screen.all[at]], platforms: [] },
+      overrides: Screens.of(listed.filter(screen => Int(screen) != at).last_items(3)),
+      picks: [if @uses_mod[at] { 0 } else { 1 }],
+      together_below: [:a, :d],
+    }
+  })
+
+  Drawn { vocabulary: [:portable, :emacs], together_first: [[:a, :b, :c], [:b, :c, :d]], samples }
+}
+
+type Binding {
+  line: Int,
+  spellings: List<Spelling>,
+  screens: List<Text>,
+  platforms: Platforms,
+  overrides: List<Text>,
+}
+
 pub type App { pub text: Text, groups: List<List<Text>>, bindings: List<Binding> }
 
 pub fn App.new(drawn: Drawn) -> App {
   var app = App { text: "screens: {screens.join(", ")}\n", groups: [], bindings: [] }
-  for group in drawn.together_first { app.put_together(names_of(group)) }
+  for group in drawn.together_first { app.groups.push(names_of(group)) }
+  for sample in drawn.samples { app.groups.push(names_of(sample.together_below)) }
+  for group in drawn.together_first { app.write_together(names_of(group)) }
 
-  var names: List<Text> = ["global"], platforms: Platforms = []
+  var names: List<Text> = ["global"], platforms: Platforms = [], overrides = List<Text>()
   for sample in drawn.samples {
     if sample.heading is some(heading) {
       names = names_of(heading.screens)
       platforms = heading.platforms
+      overrides = []
       limit = if platforms.is_empty() {
         ""
       } else {
@@ -87,11 +115,20 @@ pub fn App.new(drawn: Drawn) -> App {
       app.text.add("[{names.join(", ")}]{limit}\n")
     }
 
+    if sample.overrides is some(wanted) {
+      allowed = names_of(wanted).filter(name => app.may_list(names, name))
+      if not allowed.is_empty() {
+        overrides = allowed
+        app.text.add("overrides: {overrides.join(", ")}\n")
+      }
+    }
+
     spellings = sample.picks.map(pick => drawn.vocabulary[Int(pick) % drawn.vocabulary.size])
-    binding = Binding { line: app.text.count("\n") + 1, spellings, screens: names, platforms }
+    line = app.text.count("\n") + 1
+    binding = Binding { line, spellings, screens: names, platforms, overrides }
     app.text.add("n{binding.line} = {binding.written()}\n")
     app.bindings.push(binding)
-    app.put_together(names_of(sample.together_below))
+    app.write_together(names_of(sample.together_below))
   }
 
   app
@@ -103,10 +140,16 @@ fn names_of(drawn: [Screen]) -> List<Text> {
   names
 }
 
-fn App.put_together(edit self, names: [Text]) {
-  if names.size < 2 { return }
-  @text.add("together: {names.join(", ")}\n")
-  @groups.push(names)
+fn App.write_together(edit self, names: [Text]) {
+  if names.size >= 2 { @text.add("together: {names.join(", ")}\n") }
+}
+
+fn App.are_together(self, x: Text, y: Text) -> Bool {
+  x == y or x == "global" or y == "global" or @groups.any(group => group.has(x) and group.has(y))
+}
+
+fn App.may_list(self, heading: [Text], name: Text) -> Bool {
+  not heading.has("global") and not heading.has(name) and heading.any(it => @are_together(it, name))
 }
 
 fn Binding.written(self) -> Text { @spellings.map(it => it.text).join(" ") }
@@ -127,19 +170,24 @@ fn Binding.outcome(self, platform: Platform, keyboard: Keyboard) -> Outcome {
   }))
 }
 
-fn Binding.is_live_in(self, screen: Text) -> Bool { @screens.has(screen) or @screens.has("global") }
+// Lists the pairs of screens on which two bindings meet.
+fn App.meetings(self, a: Binding, b: Binding) -> List<(Text, Text)> {
+  a.screens.flat_map(x => b.screens.filter(y => @are_together(x, y)).map(y => (x, y)))
+}
 
-// Words each of the occasions on which both bindings are live that take the fewest screens.
+// Words each of the examples that take the fewest screens, among the pairs that neither binding
+// lists if there are any.
 fn App.occasions(self, a: Binding, b: Binding) -> List<Text> {
-  if a.is_live_in("global") and b.is_live_in("global") { return ["on every screen"] }
-  shared = screens.filter(screen => a.is_live_in(screen) and b.is_live_in(screen))
-  if not shared.is_empty() { return shared.map(screen => "in {screen}") }
+  all = @meetings(a, b)
+  unlisted = all.filter(((x, y)) => not a.overrides.has(y) and not b.overrides.has(x))
+  pairs = if unlisted.is_empty() { all } else { unlisted }
+  if pairs.any(((x, y)) => x == "global" and y == "global") { return ["on every screen"] }
+  single = pairs.filter(((x, y)) => x == y or x == "global" or y == "global")
+  if not single.is_empty() {
+    return single.map(((x, y)) => "in {if x == "global" { y } else { x }}")
+  }
 
-  a.screens.flat_map(
-    x => b.screens
-      .filter(y => @groups.any(group => group.has(x) and group.has(y)))
-      .map(y => "while {x} and {y} are both active")
-  )
+  pairs.map(((x, y)) => "while {x} and {y} are both active")
 }
 
 // One run of the command. `platforms` are those that it audits, in the order Mac, Windows, Linux.
@@ -165,49 +213,94 @@ pub fn Run.cells(self) -> List<List<Text>> {
   rows
 }
 
-// The second line of a problem can be any of `details`, since a conflict only needs one example.
-pub data Problem { headline: Text, details: List<Text> }
+// A problem or an override. Its second line can be any of `details`, since a conflict only needs
+// one example.
+pub data Finding { headline: Text, details: List<Text> }
 
 // Compares every two bindings on every platform.
-pub fn Run.problems(self) -> List<Problem> {
+pub fn Run.problems(self) -> List<Finding> {
   @app.bindings.flat_map(a => @app.bindings.flat_map(b => {
     if a.line == b.line { @unreachable(a) } else { @conflicts(a, b) }
   }))
 }
 
-fn Run.unreachable(self, binding: Binding) -> List<Problem> {
+fn Run.unreachable(self, binding: Binding) -> List<Finding> {
   reasons = @platforms_by(platform => {
     if binding.outcome(platform, @keyboard) is :refused(reason) { reason } else { none }
   })
 
-  reasons.map(((reason, platforms)) => Problem {
+  reasons.map(((reason, platforms)) => Finding {
     headline: "app:{binding.line}: {binding.title()} can never be reached",
     details: ["    on {platforms}: {reason}"],
   })
 }
 
-fn Run.conflicts(self, a: Binding, b: Binding) -> List<Problem> {
-  labels = @platforms_by(platform => {
-    :keys(keys) = a.outcome(platform, @keyboard) else return none
-    :keys(others) = b.outcome(platform, @keyboard) else return none
-    if others.starts_with(keys) and (keys != others or a.line < b.line) {
-      keys.join(" ")
-    } else {
-      none
+// Returns a's keys, if the two meet and those are b's keys or the start of them.
+fn Run.shared_keys(self, a: Binding, b: Binding, platform: Platform) -> Text? {
+  :keys(keys) = a.outcome(platform, @keyboard) else return none
+  :keys(others) = b.outcome(platform, @keyboard) else return none
+  if others.starts_with(keys) and not @app.meetings(a, b).is_empty() {
+    keys.join(" ")
+  } else {
+    none
+  }
+}
+
+fn Run.takes(self, a: Binding, b: Binding, platform: Platform) -> Bool {
+  @app.meetings(a, b).all(((_, y)) => a.overrides.has(y))
+    and @shared_keys(a, b, platform) is not none
+}
+
+// Whether a takes b, and b doesn't take a, directly or through other bindings.
+fn Run.wins(self, a: Binding, b: Binding, platform: Platform) -> Bool {
+  if not @takes(a, b, platform) { return false }
+  var taken: List<Binding> = [b], at = 0
+  while at < taken.size {
+    for next in @app.bindings {
+      if @takes(taken[at], next, platform) { taken.push_unique(next) }
     }
-  })
 
-  occasions = @app.occasions(a, b)
-  if labels.is_empty() or occasions.is_empty() { return [] }
+    at += 1
+  }
 
-  verb = if a.spellings.size == b.spellings.size { "clashes with" } else { "hides" }
+  not taken.has(a)
+}
+
+fn Run.conflicts(self, a: Binding, b: Binding) -> List<Finding> {
+  is_clash = a.spellings.size == b.spellings.size
+  if is_clash and a.line > b.line { return [] }
+  verb = if is_clash { "clashes with" } else { "hides" }
+  headline = "app:{a.line}: {a.title()} {verb} {b.title()} at line {b.line}"
+  @told(a, b, headline, platform => not @wins(a, b, platform) and not @wins(b, a, platform))
+}
+
+pub fn Run.overrides(self) -> List<Finding> {
+  @app.bindings.flat_map(a => @app.bindings.flat_map(b => {
+    headline = if a.spellings.size == b.spellings.size {
+      "app:{a.line}: {a.title()} overrides {b.title()} at line {b.line}"
+    } else {
+      "app:{a.line}: {a.title()} hides {b.title()} at line {b.line}, on purpose"
+    }
+
+    @told(a, b, headline, platform => @wins(a, b, platform))
+  }))
+}
+
+// Words the conflict between two bindings on the platforms that count, if they have one there.
+fn Run.told(
+  self,
+  a: Binding,
+  b: Binding,
+  headline: Text,
+  counts: fn(Platform) -> Bool,
+) -> List<Finding> {
+  labels =
+    @platforms_by(platform => if counts(platform) { @shared_keys(a, b, platform) } else { none })
+  if labels.is_empty() { return [] }
+
   where_pressed = labels.map(((label, platforms)) => "{label} on {platforms}").join("; ")
-  [
-    Problem {
-      headline: "app:{a.line}: {a.title()} {verb} {b.title()} at line {b.line}",
-      details: occasions.map(occasion => "    {occasion}: {where_pressed}"),
-    },
-  ]
+  details = @app.occasions(a, b).map(occasion => "    {occasion}: {where_pressed}")
+  [Finding { headline, details }]
 }
 
 // Lists each answer that a platform gives, with the names of all those that give it.
@@ -223,7 +316,7 @@ fn Run.platforms_by(self, answer_on: fn(Platform) -> Text?) -> List<(Text, Text)
   answers
 }
 
-pub fn summary(problems: [Problem]) -> Text {
+pub fn summary(problems: [Finding]) -> Text {
   if problems.is_empty() { return "No problems found." }
   total = if problems.size == 1 { "1 problem" } else { "{problems.size} problems" }
   clashing = problems.count(it => it.headline.contains(" clashes with "))
