@@ -30,3 +30,9 @@ check '' 'screens: s@, t@\ntogether: s@, t@\n[s@]\nClose = Esc' 'No problems fou
 all='100,000 problems: 100000 clashing, 0 hiding, 0 unreachable.'
 check 'Stop = Esc' 'screens: s@\n[s@]\nClose = Esc' "$all"
 check 'screens: side\n[side]\nStop = Esc' 'screens: s@\ntogether: side, s@\n[s@]\nClose = Esc' "$all"
+
+# Each screen takes the key from the global screen, or from a sidebar.
+none='No problems found.'
+check 'Stop = Esc' 'screens: s@\n[s@]\noverrides: global\nClose = Esc' "$none"
+check 'screens: side\n[side]\nStop = Esc' \
+  'screens: s@\ntogether: side, s@\n[s@]\noverrides: side\nClose = Esc' "$none"
