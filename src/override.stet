@@ -26,8 +26,9 @@ pub fn find(keymap: Keymap, conflicts: Set<Conflict>) -> Set<Override> {
   Set.of(takings.filter(it => ranks[it.winner] > ranks[it.loser]))
 }
 
-// Whether the winner's list has the loser's screen, in every pair on which they meet.
+// Whether the winner has a list, and it has the loser's screen in every pair on which they meet.
 fn covers(winner: Scope, loser: Scope, screens: Screens) -> Bool {
+  if winner.overrides.is_empty() { return false }
   loser.screens.all(
     name => winner.overrides.has(name) or not screens.overlap(winner.screens, [name])
   )

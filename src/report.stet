@@ -191,9 +191,12 @@ type Occasion = every_screen | one_screen(Text) | two_screens(Text, Text)
 
 // Chooses screens that neither binding lists, if it can, since that shows what a list is missing.
 fn Report.example(self, first: Scope, second: Scope) -> Occasion {
-  these = first.screens.filter(screen => not second.overrides.has(screen))
-  those = second.screens.filter(screen => not first.overrides.has(screen))
-  if @keymap.screens.overlap(these, those) { return @occasion(these, those) }
+  if not first.overrides.is_empty() or not second.overrides.is_empty() {
+    these = first.screens.filter(screen => not second.overrides.has(screen))
+    those = second.screens.filter(screen => not first.overrides.has(screen))
+    if @keymap.screens.overlap(these, those) { return @occasion(these, those) }
+  }
+
   @occasion(first.screens, second.screens)
 }
 
