@@ -65,6 +65,22 @@ pub fn run(keymap: Keymap, platform: Platform, layout: Layout) -> Audit {
       and keymap.bindings[found.second].scope.platforms.has(platform)
   }
 
+  // Only a conflict can be an override, and only if the winner takes the loser.
+  claim every it in result.overrides {
+    override.takes(keymap, result.conflicts, it.winner, it.loser)
+  }
+
+  // If there are no problems, then among bindings that have the same keys and are live together,
+  // exactly one overrides all the others.
+  claim every live: List<Int> {
+    if are_rivals(live, keymap, result.resolutions)
+        and every conflict: Conflict { not result.is_problem(conflict) } {
+      has_one_winner(live, result.overrides)
+    }
+  } by {
+    unbeaten_wins(live, keymap, result)
+  }
+
   resolutions = keymap.bindings.map(binding => resolve(binding, platform, layout))
   entries = List.filled_by(resolutions.size, at => Entry {
     presses: resolutions[at].presses(),
@@ -74,6 +90,55 @@ pub fn run(keymap: Keymap, platform: Platform, layout: Layout) -> Audit {
   conflicts = conflict.find(entries, keymap.screens)
   overrides = override.find(keymap, conflicts)
   Audit { platform, resolutions, conflicts, overrides }
+}
+
+// There's at least one of these bindings, they have the same keys, and every two of them meet.
+spec fn are_rivals(live: [Int], keymap: Keymap, resolutions: [Resolution]) -> Bool {
+  live.size > 0 and every i in live {
+    every j in live {
+      0 <= i < min(keymap.bindings.size, resolutions.size)
+        and 0 <= j < min(keymap.bindings.size, resolutions.size)
+        and resolutions[i] is :keys(a)
+        and resolutions[j] is :keys(b)
+        and a.size > 0
+        and a == b
+        and can_meet(keymap, i, j)
+    }
+  }
+}
+
+spec fn has_one_winner(live: [Int], overrides: Set<Override>) -> Bool {
+  any winner in live {
+    every other in live { beats_all(other, live, overrides) == (other == winner) }
+  }
+}
+
+spec fn beats_all(winner: Int, live: [Int], overrides: Set<Override>) -> Bool {
+  every loser in live { loser == winner or overrides.has(Override { winner, loser }) }
+}
+
+// Every two rivals clash, so one of the two overrides the other. The one that's unbeaten must win.
+proof fn unbeaten_wins(live: [Int], keymap: Keymap, audit: Audit) {
+  require are_rivals(live, keymap, audit.resolutions)
+  require any top in live { override.is_unbeaten(top, live, audit.overrides) }
+  require audit.resolutions.size == keymap.bindings.size
+  require every conflict: Conflict { not audit.is_problem(conflict) }
+  require every conflict: Conflict {
+    if keys_match(conflict, audit.resolutions)
+        and can_meet(keymap, conflict.first, conflict.second) {
+      audit.conflicts.has(conflict)
+    }
+  }
+
+  claim has_one_winner(live, audit.overrides)
+
+  prove every i in live {
+    every j in live {
+      if i < j {
+        audit.conflicts.has(Conflict { kind: :clash, first: i, second: j })
+      }
+    }
+  }
 }
 
 spec fn is_resolution_of(

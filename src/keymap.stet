@@ -51,6 +51,22 @@ pub fn parse(text: Str) -> Keymap {
     }
   }
 
+  // It has the list of the last "overrides:" line above it, unless there's a heading in between.
+  claim if succeeds {
+    every binding in result.bindings {
+      any at in 0..lines.size {
+        lines[at].number == binding.line and has_list_in_force(binding.scope, lines, at)
+      }
+    }
+  }
+
+  // Its list only has other screens, which it can meet, and it isn't global if it has a list.
+  claim if succeeds {
+    every binding in result.bindings {
+      suits_heading(binding.scope) and can_meet_all(binding.scope, result.screens)
+    }
+  }
+
   // Two screens can be together exactly if a "together:" line names both, wherever that line is.
   claim if succeeds {
     every a: Text, b: Text {
@@ -93,6 +109,20 @@ pub fn parse(text: Str) -> Keymap {
       }
     }
 
+    invariant if mistakes.is_empty() {
+      has_list_in_force(reader.scope, lines, at) and every binding in reader.keymap.bindings {
+        any done in 0..at {
+          lines[done].number == binding.line and has_list_in_force(binding.scope, lines, done)
+        }
+      }
+    }
+
+    invariant if mistakes.is_empty() {
+      not reader.has_bad_heading
+        and reader.will_check(reader.scope)
+        and every binding in reader.keymap.bindings { reader.will_check(binding.scope) }
+    }
+
     reader.read_line(line) catch e {
       mistakes.push(Mistake { line: line.number, message: e.message })
       if line.text.starts_with("[") { reader.has_bad_heading = true }
@@ -100,7 +130,8 @@ pub fn parse(text: Str) -> Keymap {
   }
 
   mistakes.append(reader.overrides_that_never_meet())
-  if not mistakes.is_empty() { fail Invalid { mistakes: mistakes.sorted_by(it => it.line) } }
+  mistakes.sort_by(mistake => mistake.line)
+  if not mistakes.is_empty() { fail Invalid { mistakes } }
   reader.keymap
 }
 
@@ -126,7 +157,11 @@ fn Reader.read_line(edit self, line: Line) {
   }
 
   claim if form_of(line.text) is not :heading | :overrides { @scope == old @scope }
-  claim if succeeds and line.text.starts_with("[") { has_screens_of(@scope, line.text) }
+  claim if succeeds and line.text.starts_with("[") {
+    has_screens_of(@scope, line.text) and @scope.overrides.is_empty()
+  }
+
+  claim if succeeds and line.text.starts_with("overrides:") { has_list_of(@scope, line.text) }
   claim if succeeds {
     @keymap.bindings.map(binding => binding.scope)
       == (old @keymap.bindings).map(binding => binding.scope)
@@ -209,6 +244,10 @@ fn Reader.read_overrides(edit self, line: Int, list: Str) {
 
 // This has to wait for the end of the file, since a "together:" line counts wherever it is.
 fn Reader.overrides_that_never_meet(self) -> List<Mistake> {
+  claim if result.is_empty() {
+    every entry in @unchecked { can_meet_all(entry.1, @keymap.screens) }
+  }
+
   @unchecked.filter_map(((line, scope)) => {
     names = scope.overrides.keys()
     apart = try names.first_where(name => not @keymap.screens.overlap(scope.screens, [name]))
@@ -322,6 +361,46 @@ spec fn last_heading(lines: [Line], at: Int) -> Int? {
 
 spec fn has_screens_of(scope: Scope, heading: Str) -> Bool {
   heading.strip_prefix("[") is some(rest) and scope.screens == names_in(rest.cut_last(']').0)
+}
+
+spec fn has_list_in_force(scope: Scope, lines: [Line], at: Int) -> Bool {
+  list = last_list(lines, at) else return scope.overrides.is_empty()
+  has_list_of(scope, lines[list].text)
+}
+
+// The last "overrides:" line before `at`, if no line between them starts with [.
+spec fn last_list(lines: [Line], at: Int) -> Int? {
+  claim if result is some(list) { 0 <= list < lines.size }
+
+  above = try lines.get(at - 1)
+  if above.text.starts_with("[") { return none }
+  if above.text.starts_with("overrides:") { at - 1 } else { last_list(lines, at - 1) }
+}
+
+spec fn has_list_of(scope: Scope, line: Str) -> Bool {
+  line.strip_prefix("overrides:") is some(list)
+    and every name: Text { scope.overrides.has(name) == names_in(list).has(name) }
+}
+
+spec fn suits_heading(scope: Scope) -> Bool {
+  every name: Text {
+    if scope.overrides.has(name) {
+      not scope.screens.has(name) and not scope.screens.has(screens.global)
+    }
+  }
+}
+
+spec fn can_meet_all(scope: Scope, app_screens: Screens) -> Bool {
+  every name: Text {
+    if scope.overrides.has(name) {
+      any own in scope.screens { app_screens.can_be_together(own, name) }
+    }
+  }
+}
+
+spec fn Reader.will_check(self, scope: Scope) -> Bool {
+  suits_heading(scope)
+    and (scope.overrides.is_empty() or any entry in @unchecked { identical(entry.1, scope) })
 }
 
 spec fn names_both(line: Str, a: Text, b: Text) -> Bool {

@@ -9,8 +9,19 @@ pub data Override { winner: Int, loser: Int }
 
 // `conflicts` are those of one platform.
 pub fn find(keymap: Keymap, conflicts: Set<Conflict>) -> Set<Override> {
+  claim every it in result { takes(keymap, conflicts, it.winner, it.loser) }
+
+  // Overrides never go round in a circle, whatever `rank` returns.
+  claim every group: List<Int> {
+    if not group.is_empty() {
+      any top in group { is_unbeaten(top, group, result) }
+    }
+  }
+
   var takings = List<Override>()
   for conflict in conflicts {
+    invariant every it in takings { takes(keymap, conflicts, it.winner, it.loser) }
+
     first = keymap.bindings[conflict.first].scope
     second = keymap.bindings[conflict.second].scope
     if covers(first, second, keymap.screens) {
@@ -23,7 +34,51 @@ pub fn find(keymap: Keymap, conflicts: Set<Conflict>) -> Set<Override> {
   }
 
   ranks = rank(keymap.bindings.size, takings)
-  Set.of(takings.filter(it => ranks[it.winner] > ranks[it.loser]))
+  overrides = Set.of(takings.filter(it => ranks[it.winner] > ranks[it.loser]))
+  prove every group: List<Int> {
+    if not group.is_empty() {
+      any top in group { is_unbeaten(top, group, overrides) }
+    }
+  } by {
+    highest_is_unbeaten(group, ranks, overrides)
+  }
+
+  overrides
+}
+
+proof fn highest_is_unbeaten(group: [Int], ranks: [u32], overrides: Set<Override>) {
+  require every it in overrides { rank_of(it.winner, ranks) > rank_of(it.loser, ranks) }
+
+  claim if group.max_by(at => rank_of(at, ranks)) is some(top) {
+    is_unbeaten(top, group, overrides)
+  }
+
+  claim if group.size > 0 {
+    any top in group { is_unbeaten(top, group, overrides) }
+  }
+}
+
+spec fn rank_of(binding: Int, ranks: [u32]) -> Int { ranks.get(binding) else 0 }
+
+// The winner's keys are the loser's or the start of them, and its list has the loser's screen in
+// every pair on which they meet.
+pub spec fn takes(keymap: Keymap, conflicts: Set<Conflict>, winner: Int, loser: Int) -> Bool {
+  0 <= winner < keymap.bindings.size
+    and 0 <= loser < keymap.bindings.size
+    and (conflicts.has(Conflict { kind: :hides, first: winner, second: loser })
+      or conflicts.has(Conflict { kind: :clash, first: winner, second: loser })
+      or conflicts.has(Conflict { kind: :clash, first: loser, second: winner }))
+    and every a in keymap.bindings[winner].scope.screens {
+      every b in keymap.bindings[loser].scope.screens {
+        if keymap.screens.can_be_together(a, b) { keymap.bindings[winner].scope.overrides.has(b) }
+      }
+    }
+}
+
+pub spec fn is_unbeaten(binding: Int, group: [Int], overrides: Set<Override>) -> Bool {
+  every other in group {
+    not overrides.has(Override { winner: other, loser: binding })
+  }
 }
 
 // Whether the winner has a list, and it has the loser's screen in every pair on which they meet.

@@ -8,7 +8,7 @@ import ./label
 import ./layout { Layout }
 import ./override { Override }
 import ./press { Obstacle }
-import ./screens
+import ./screens { Screens }
 
 pub data Report { file_name: Str, keymap: read Keymap, layout: read Layout, audits: [Audit] }
 
@@ -39,8 +39,23 @@ fn Report.label_in(self, audit: Audit, binding: Int) -> Text {
 
 // Lists each override once, however many platforms have it, in the order of the winners.
 pub fn Report.overrides(self) -> List<Override> {
+  claim every override: Override {
+    result.has(override) == any audit in @audits { audit.overrides.has(override) }
+  }
+
+  claim every i in 0..result.size {
+    every j in 0..i { result[i] != result[j] }
+  }
+
   var overrides = Set<Override>()
-  for audit in @audits { overrides.add_all(audit.overrides) }
+  for done, audit in @audits {
+    invariant every override: Override {
+      overrides.has(override) == any earlier in @audits[..done] { earlier.overrides.has(override) }
+    }
+
+    overrides.add_all(audit.overrides)
+  }
+
   overrides.into_list().sorted_by(it => (it.winner, it.loser))
 }
 
@@ -189,8 +204,34 @@ fn mention(binding: Binding) -> Text {
 
 type Occasion = every_screen | one_screen(Text) | two_screens(Text, Text)
 
+// It only names a screen from each list, and bindings on those really are both live then.
+spec fn Occasion.is_among(self, these: [Text], those: [Text], app_screens: Screens) -> Bool {
+  match self {
+    :every_screen => these.has(screens.global) and those.has(screens.global)
+    :one_screen(screen) => (these.has(screen) and those.has(screen))
+      or (these.has(screen) and those.has(screens.global))
+      or (these.has(screens.global) and those.has(screen))
+    :two_screens(a, b) => these.has(a) and those.has(b) and app_screens.can_be_together(a, b)
+  }
+}
+
 // Chooses screens that neither binding lists, if it can, since that shows what a list is missing.
 fn Report.example(self, first: Scope, second: Scope) -> Occasion {
+  claim result.is_among(first.screens, second.screens, @keymap.screens)
+  claim every a in first.screens {
+    every b in second.screens {
+      if @keymap.screens.can_be_together(a, b)
+          and not first.overrides.has(b)
+          and not second.overrides.has(a) {
+        result.is_among(
+          first.screens.filter(screen => not second.overrides.has(screen)),
+          second.screens.filter(screen => not first.overrides.has(screen)),
+          @keymap.screens,
+        )
+      }
+    }
+  }
+
   if not first.overrides.is_empty() or not second.overrides.is_empty() {
     these = first.screens.filter(screen => not second.overrides.has(screen))
     those = second.screens.filter(screen => not first.overrides.has(screen))
@@ -202,14 +243,7 @@ fn Report.example(self, first: Scope, second: Scope) -> Occasion {
 
 // Finds one occasion on which both bindings are live, with as few screens as it can.
 fn Report.occasion(self, these: [Text], those: [Text]) -> Occasion {
-  // It only names the bindings' own screens, and both really are live then.
-  claim match result {
-    :every_screen => these.has(screens.global) and those.has(screens.global)
-    :one_screen(screen) => (these.has(screen) and those.has(screen))
-      or (these.has(screen) and those.has(screens.global))
-      or (these.has(screens.global) and those.has(screen))
-    :two_screens(a, b) => these.has(a) and those.has(b) and @keymap.screens.can_be_together(a, b)
-  }
+  claim result.is_among(these, those, @keymap.screens)
 
   if these.has(screens.global) and those.has(screens.global) { return :every_screen }
   if these.has(screens.global) { return :one_screen(those[0]) }
