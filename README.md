@@ -50,14 +50,61 @@ Comment = C-k C-c
 - A screen's name may have several words, as in `message list`, so only commas separate names. It's case-sensitive, and can have any character but `,`, `=` and a `#` that stands alone (see below). Blanks around it don't count, and a run of spaces or tabs inside it counts as one space. Only the whole name counts, so `global search` is an ordinary screen.
 - `together:` lists screens that can all be active at once. Two screens are apart unless one such line names both.
 - A heading gives the screens of the bindings below it, and after `on`, their platforms, separated by commas or spaces. Bindings above the first heading are global.
+- `overrides:` lists the screens whose keys the bindings below it take on purpose (see below).
 - `ACTION = SHORTCUT` is a binding. To check against shortcuts that the system keeps, such as Alt+Tab, list them under `[global]`.
+
+### Taking keys on purpose
+
+A suggestion list is meant to take Enter from the editor. Say so with `overrides:`, and that's no longer a problem:
+
+```text
+screens: editor, suggest, terminal
+together: editor, suggest
+[editor]
+New line = Enter
+[suggest]
+overrides: editor, global
+Accept = Enter
+[terminal]
+overrides: global
+Clear = Mod+K
+[global]
+Save all = Mod+K S
+```
+
+Overrides are listed between the table and the problems, with the winner first. They don't count in the problems' summary or the exit code.
+
+```text
+app:7: "Accept" (Enter) overrides "New line" (Enter) at line 4
+    while suggest and editor are both active: ↩ on Mac; Enter on Windows and Linux
+app:10: "Clear" (Mod+K) hides "Save all" (Mod+K S) at line 12, on purpose
+    in terminal: ⌘K on Mac; Ctrl+K on Windows and Linux
+2 overrides.
+
+No problems found.
+```
+
+The list is written as in `together:`, and applies to the bindings below it, up to the next heading or `overrides:` line. A binding that overrides nothing is fine.
+
+- Two bindings *meet* on each pair of screens, one from each, that can be active together. On a platform, A *takes* B if they meet, A's keys are B's or the start of them, and A's list has B's screen in every pair on which they meet. So a longer sequence never takes a shorter one, and bindings that share a screen never take each other.
+- If A takes B, their conflict is an override, unless B also takes A on that platform, directly or through other bindings. Nothing wins in such a circle, so A and B clash. A pair can be an override on one platform and a clash on another.
+- Every other conflict is still a problem. Its example is a pair of screens in which neither binding lists the other's, if there is one, so that you can see what's missing.
+
+An `overrides:` line is a mistake if it:
+- has an `=`, or a `#` that stands alone;
+- names no screen, or one that isn't `global` or declared above;
+- names one of its heading's own screens;
+- names a screen that can't be active with any of its heading's screens, counting `together:` lines anywhere in the file;
+- is above the first heading, or under one that has `global`, since what it overrode could never be reached.
+
+Below a heading that has a mistake, the last three aren't checked.
 
 ### Remarks, brackets and equals signs
 
 `#`, `[` and `=` are keys too, so three rules settle what a line means. A sign *stands alone* if it has a space or a tab on each side, and something other than blanks follows it on its line.
 
 1. A comment takes a whole line. On any other line, a `#` that stands alone is a mistake, even in the name of an action or a screen. For the key, write a comma after it, as in `Tag = #, K`.
-2. A line that starts with `[`, after any blanks, is never a binding. If it has an `=`, it's a mistake, as a `screens:` or `together:` line with one is. So an action's name can't start with any of those three.
+2. A line that starts with `[`, after any blanks, is never a binding. If it has an `=`, it's a mistake, as a `screens:`, `together:` or `overrides:` line with one is. So an action's name can't start with any of those four.
 3. A binding's first `=` ends the action's name, and a later `=` that stands alone is a mistake. For the key, write `Equal`, as in `Reindent = Equal K`.
 
 A line that breaks several of these gets the first one's message. A menu label can still be `# K` or `= K`, which a keymap has to spell as above.
@@ -99,17 +146,20 @@ If two keys type a symbol, only the easiest is checked: plain, then Shift, then 
 ## What's proved and what's tested
 
 Proved, for every input:
-- **Lines.** Only blank lines and comments are dropped, and the rest stay in order. A keymap's line that has no `=`, and doesn't start with `[`, `screens:` or `together:`, is reported with its number. So is one that starts with any of those and has an `=`, one with a `#` that stands alone, and one with an `=` that stands alone after its first. Which message it gets is only tested. In files that are accepted, each line with `=` has become a binding, and each line of the layout a row. Splitting a file into lines, reading what's within a line, and that a file with no mistakes is accepted, are only tested.
+- **Lines.** Only blank lines and comments are dropped, and the rest stay in order. A keymap's line that has no `=`, and doesn't start with `[`, `screens:`, `together:` or `overrides:`, is reported with its number. So is one that starts with any of those and has an `=`, one with a `#` that stands alone, and one with an `=` that stands alone after its first. Which message it gets is only tested. In files that are accepted, each line with `=` has become a binding, and each line of the layout a row. Splitting a file into lines, reading what's within a line, and that a file with no mistakes is accepted, are only tested.
 - **Screens.** Two screens can be active together exactly if they're the same, one is `global`, or a `together:` line names both, wherever that line is. Only a heading can change the screens and platforms that a binding gets. In a keymap that's accepted, a binding has the screens that are named by the last line above it that starts with `[`, or `global` if there's none. Splitting a list into names, and that bindings get the platforms which their heading names, are only tested.
+- **Lists.** In a keymap that's accepted, a binding has the list of the last `overrides:` line above it, or none if there's no such line or a heading comes between them. That list has none of the binding's own screens, each screen in it can be active with one of them, and a global binding has no list. Which lines are reported for breaking these rules, and the other mistakes in a list, are only tested.
 - **Modifiers.** Reordering or repeating the modifiers of a press doesn't change its keys, or the reason that it has none. Recognizing their spellings, and the `+` or `-` between them, is only tested.
 - **Keys.** On each platform that it's meant for, a binding gets the keys of its own presses, in order. A symbol gets the easiest key that types it. The modifiers held are those that were written and those that the symbol's column needs, as the table above gives them for that platform, and no others. A binding has no keys exactly if the keyboard lacks one that it needs, and the kind of reason that's recorded is true.
-- **Conflicts.** The conflicts on a platform are exactly the pairs of bindings whose keys there are equal, or where one's are the start of the other's, on screens that can be active together. The screens that are chosen as an example are those bindings' own, and both are live on them.
-- **Problems.** The list of problems has every conflict and every unreachable binding of the audits that it's given, once each, and nothing else. Choosing the platforms to audit, ordering and wording the list, naming each problem's platforms, and the exit code are only tested.
+- **Conflicts.** The conflicts on a platform are exactly the pairs of bindings whose keys there are equal, or where one's are the start of the other's, on screens that can be active together. The screens that are chosen as an example are those bindings' own, and both are live on them. If they meet on a pair in which neither lists the other's screen, the example is such a pair.
+- **Overrides.** Each override is one of its platform's conflicts, its winner takes its loser, and overrides never go round in a circle. If none of a platform's conflicts is a problem, then among bindings that have the same keys and can all be live together, exactly one overrides all the others. Finding the circles is only tested, and so it's only tested that a binding which takes another gets its override exactly if they aren't in one.
+- **Problems.** The list of problems has every conflict that isn't an override and every unreachable binding of the audits that it's given, once each, and nothing else. The list of overrides likewise has just their overrides. Choosing the platforms to audit, ordering and wording the lists, naming each entry's platforms, and the exit code are only tested.
 
-The proofs are about calls that return, so they don't rule out a crash. Indexes and arithmetic that the compiler can't prove safe are checked at run time, and so is that a conflict has screens to give as an example.
+The proofs are about calls that return, so they don't rule out a crash. Indexes and arithmetic that the compiler can't prove safe are checked at run time, and so is that a conflict has screens to give as an example, and that the search for circles gets no more than 2^30 bindings or pairs.
 
 Only tested:
 - Reading each notation, a heading's screens and platforms, and a layout's cells. On generated files, just the wrong lines have to be reported, and an action's name before ` = ` has to be read whole or reported.
 - That each label reads back as its own presses. This is tried for every key and combination of modifiers on four layouts, and for generated sequences on generated layouts. That a label never shows another key's character is tried on Turkish and Greek letters.
 - That renaming a screen changes only its name, and that an answer names no screen but `global` and those that were declared. These are tried on generated keymaps, with names of up to four words.
-- What the command prints, and its exit code. The whole answer is compared with a simple model's (src/model.tests) on generated keymaps of up to 12 bindings, with two layouts and any choice of platforms. The built program is also run on 100,000 bindings, and on 100,000 screens that share their keys.
+- That on each platform, the same pairs are printed with and without a keymap's `overrides:` lines, and the table is the same. This is tried on generated keymaps.
+- What the command prints, and its exit code. The whole answer is compared with a simple model's (src/model.tests) on generated keymaps of up to 12 bindings, with two layouts and any choice of platforms, and on screens that list one another at random. The built program is also run on 100,000 bindings, on 100,000 screens that share their keys, and on a list and a circle of 100,000 screens.
