@@ -1,7 +1,7 @@
 # Notes
 
 ## Open questions
-None.
+- Should `--symbols` show a Shift symbol that would mean other keys? On a US layout with an extra `<` key, `Ctrl+<` is that key, so as a label for `Ctrl+Shift+[Comma]` it would break rule 5. For now rule 5 wins, and the label stays `Ctrl+Shift+,`.
 
 ## Rules that must always hold
 1. The order in which I write the modifiers never changes what a shortcut is.
@@ -16,6 +16,8 @@ None.
 10. A line that starts with `[` either sets the screens of the bindings below it, or is reported with its number.
 11. On each platform, every conflict that I'd be told of without my `overrides:` lines is told exactly once with them, as a problem or as an override, and nothing else is.
 12. If there are no problems, then whichever screens are active together, among the live bindings with the same keys exactly one overrides all the others.
+13. `--symbols` changes nothing but the labels and the table's padding. I'm told of the same problems and overrides, in the same order, with the same exit code.
+14. Two bindings with the same keys on a platform have the same label there, however they were spelled.
 
 ## Other rules
 - A capital letter doesn't mean Shift. `Ctrl+K` and `Ctrl+k` are the same, and so are `G` and `g`.
@@ -30,7 +32,10 @@ None.
 - `DEL` in capitals is refused, with or without brackets, since it's Backspace in Emacs and Delete elsewhere. `Del` is Delete.
 - The `+` or `-` after a modifier's word or glyph may have blanks around it, as in `⌘ + K`. A blank that's only after it ends the press, so `Ctrl+ K` is missing a key, and `⌘+ K` is ⌘ with Plus, and then K.
 - A Mac has no Insert key. On Linux, a layout with no AltGr symbols has no AltGr key.
-- A label names the keys to press, so `Mod+?` is `Ctrl+Shift+/`. A key that types nothing by itself, or whose symbol would mean another key, is labeled by position. A letter is shown as a capital unless that could be taken for another key, as with Turkish `i` and `ı`.
+- Without `--symbols`, a label names the keys to press, so `Mod+?` is `Ctrl+Shift+/`. A key that types nothing by itself, or whose symbol would mean another key, is labeled by position. A letter is shown as a capital unless that could be taken for another key, as with Turkish `i` and `ı`.
+- With `--symbols`, a press that holds Shift is labeled with the symbol in its key's Shift column, and without Shift. It keeps its usual label if the key is a named one, or that column has a letter or nothing, or the symbol would mean other keys.
+- For `--symbols`, a letter is whatever Unicode calls one, in any script. So `µ` and `º` are letters, and a vowel sign or an accent by itself isn't.
+- In a problem or an override, platforms that have the same label are named together. So with `--symbols`, `⇧8 on Mac; Shift+8 on Windows and Linux` becomes `* on Mac, Windows and Linux`.
 - A conflict is reported for each pair of bindings, once for all its platforms, with one example of the screens on which it happens. If it's an override on some platforms and a clash on others, it's in both lists, each time with its own platforms.
 - Problems are in the order of their first binding's line, and then the other's. An unreachable binding is reported once for each reason, and on each platform that's a reason for its first press that has no keys.
 - Overrides are in the order of the winner's line, and then the other's. Their count has commas from 1,000 up, as the count of problems does.
