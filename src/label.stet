@@ -4,10 +4,31 @@ import ./layout { Layout, Place }
 import ./press { Held, PhysicalKey, Platform, Press }
 import ./shortcut { Stroke }
 
-pub fn of(presses: [Press], platform: Platform, layout: Layout) -> Text {
-  presses
-    .map(press => modifiers_label(press.held, platform) + key_label(press.key, platform, layout))
-    .join(" ")
+// How to label a press that holds Shift: by its keys, as in Shift+/, or by its symbol, as in ?.
+pub type Style = keys | symbols
+
+pub fn of(presses: [Press], platform: Platform, layout: Layout, style: Style) -> Text {
+  presses.map(press => press_label(press, platform, layout, style)).join(" ")
+}
+
+fn press_label(press: Press, platform: Platform, layout: Layout, style: Style) -> Text {
+  if style == :symbols and shifted_symbol(press, layout) is some(symbol) {
+    return "{modifiers_label(Held { ..press.held, shift: false }, platform)}{symbol}"
+  }
+
+  modifiers_label(press.held, platform) + key_label(press.key, platform, layout)
+}
+
+// Returns the symbol that can stand for a press's Shift and its key together. A letter can't, and
+// nor can a symbol that would be taken for other keys.
+fn shifted_symbol(press: Press, layout: Layout) -> Char? {
+  if not press.held.shift { return none }
+  :row(row) = press.key else return none
+  symbol = try layout.rows[row].symbol_at(:shift)
+  legend = try layout.rows[row].legends[1]
+  if unicode.is_letter(legend) { return none }
+  if layout.find_symbol(symbol) != Place { row, level: :shift } { return none }
+  if reads_as(legend, symbol) { legend } else { none }
 }
 
 // Names the modifiers in the order that the platform's own menus use.
@@ -49,9 +70,14 @@ fn key_cap(row: Size, layout: Layout) -> Text? {
   legends = layout.rows[row].legends
   for cap in [unicode.upper_char(symbol), try legends[0]] {
     if not legends.has(cap) and layout.rows.any(other => other.legends.has(cap)) { continue }
-    strokes = shortcut.parse("{cap}") catch _ { continue }
-    if strokes == [Stroke { modifiers: [], key: :symbol(symbol) }] { return "{cap}" }
+    if reads_as(cap, symbol) { return "{cap}" }
   }
 
   none
+}
+
+// Says whether a shortcut of just this character means the symbol. ↑ and ⌘ mean other keys.
+fn reads_as(shown: Char, symbol: Char) -> Bool {
+  strokes = shortcut.parse("{shown}") catch _ { return false }
+  strokes == [Stroke { modifiers: [], key: :symbol(symbol) }]
 }

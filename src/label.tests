@@ -1,11 +1,11 @@
 import ./samples
 
-fn label_for(text: Str, platform: Platform, layout: Layout) -> Text {
-  of(press.resolve_all(shortcut.parse(text), platform, layout), platform, layout)
+fn label_for(text: Str, platform: Platform, layout: Layout, style: Style = :keys) -> Text {
+  of(press.resolve_all(shortcut.parse(text), platform, layout), platform, layout, style)
 }
 
-fn labels(text: Str, layout: Layout) -> Text {
-  Platform.all.map(platform => label_for(text, platform, layout)).join(" | ")
+fn labels(text: Str, layout: Layout, style: Style = :keys) -> Text {
+  Platform.all.map(platform => label_for(text, platform, layout, style)).join(" | ")
 }
 
 // Has keys that repeat another, type nothing, or type what the notation uses for something else.
@@ -48,6 +48,41 @@ test "a label never shows a character that's only on another key" {
   }
 }
 
+test "with symbols, the Shift column stands for Shift and the key" {
+  help = each("Mod+?", "Mod+Shift+/", "Mod+Shift+[Slash]")
+  expect labels(help, samples.us(), :symbols) == "⌘? | Ctrl+? | Ctrl+?"
+  expect labels("Shift+Super+Alt+Ctrl+1 / _", samples.us(), :symbols)
+    == "⌃⌥⌘! / _ | Win+Ctrl+Alt+! / _ | Super+Ctrl+Alt+! / _"
+  expect labels("Mod+1", samples.french(), :symbols) == "⌘1 | Ctrl+1 | Ctrl+1"
+  expect labels("Mod+°", samples.german(), :symbols) == "⌘° | Ctrl+° | Ctrl+°"
+}
+
+test "with symbols, the AltGr columns aren't used" {
+  expect labels("[ Shift+[ ¿", layout.parse("Digit8 8 ( [ ¿"), :symbols)
+    == "⌥8 ⌥( ⌥( | Ctrl+Alt+8 Ctrl+Alt+( Ctrl+Alt+( | AltGr+8 AltGr+( AltGr+("
+}
+
+test "with symbols, Shift stays for a letter, an empty column or a named key" {
+  keyboard = layout.parse("KeyK k K\nStar * µ\nHindi क ख\nDead ´ none ~\nShort ²")
+  expect label_for("S-k µ ख S-´ S-² S-Tab S-F5", :linux, keyboard, :symbols)
+    == "Shift+K Shift+* Shift+क Shift+´ Shift+² Shift+Tab Shift+F5"
+}
+
+// Has Shift symbols that are typed more easily elsewhere, or that the notation uses for other keys.
+fn misleading_shifts() -> Layout {
+  layout.parse("Comma , <\nLess <\nOne 1 !\nTwo 2 !\nStar * *\nArrow 3 ↑\nLoop 4 ⌘\nDead none !")
+}
+
+test "with symbols, Shift stays if the symbol would mean other keys" {
+  expect label_for("S-, < S-1 S-2 S-* S-3 S-4 S-[Dead]", :linux, misleading_shifts(), :symbols)
+    == "Shift+, < ! Shift+2 Shift+* Shift+3 Shift+4 Shift+[Dead]"
+}
+
+test "a symbol is shown as the table has it, even if AltGr types it elsewhere" {
+  keyboard = layout.parse("KeyQ q Q @\nDigit2 2 @\nDigit4 4 Ⅳ")
+  expect label_for("S-2 S-4", :linux, keyboard, :symbols) == "@ Ⅳ"
+}
+
 fn every_key(layout: Layout, platform: Platform) -> List<PhysicalKey> {
   var keys = List<PhysicalKey>()
   for row in 0..layout.rows.size { keys.push(:row(row)) }
@@ -61,7 +96,9 @@ fn every_key(layout: Layout, platform: Platform) -> List<PhysicalKey> {
 
 test "every label reads back as its own presses" {
   platform = each(Platform.all)
-  layout = each(samples.us(), samples.german(), samples.french(), awkward_layout())
+  layout =
+    each(samples.us(), samples.german(), samples.french(), awkward_layout(), misleading_shifts())
+  style = each(Style.all)
   has_alt_gr = platform == :linux and layout.uses_alt_gr()
   for bits in 0..if has_alt_gr { 32 } else { 16 } {
     held = Held {
@@ -74,7 +111,7 @@ test "every label reads back as its own presses" {
 
     for key in every_key(layout, platform) {
       twice = [Press { held, key }, Press { held, key }]
-      label = of(twice, platform, layout)
+      label = of(twice, platform, layout, style)
       expect press.resolve_all(shortcut.parse(label), platform, layout) == twice
     }
   }
@@ -125,7 +162,9 @@ test "a sequence's label reads back, on a generated layout" (rows: Rows, sequenc
   for platform in Platform.all {
     // A sequence that needs a modifier which this keyboard lacks has no label.
     presses = press.resolve_all(strokes, platform, keyboard) catch _ { continue }
-    label = of(presses, platform, keyboard)
-    expect press.resolve_all(shortcut.parse(label), platform, keyboard) == presses
+    for style in Style.all {
+      label = of(presses, platform, keyboard, style)
+      expect press.resolve_all(shortcut.parse(label), platform, keyboard) == presses
+    }
   }
 }

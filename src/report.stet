@@ -31,7 +31,7 @@ pub fn Report.labels(self) -> Text {
 
 fn Report.label_in(self, audit: Audit, binding: Int) -> Text {
   match audit.resolutions[binding] {
-    :keys(presses) => label.of(presses, audit.platform, @layout)
+    :keys(presses) => label.of(presses, audit.platform, @layout, :keys)
     :impossible(_) => "(no keys)"
     :other_platform => "n/a"
   }
