@@ -1,4 +1,4 @@
-// shortcuts KEYMAP --layout FILE [--platform NAME]...
+// shortcuts KEYMAP --layout FILE [--platform NAME]... [--symbols]
 import cli
 import io
 import system
@@ -19,6 +19,7 @@ data Options {
   keymap: cli.File,           // the screens and the bindings
   layout: cli.File,           // the table of what each key types
   platforms: List<Platform>,  // audit only this platform, and any others that are named
+  symbols: Bool,              // show the shifted symbol in labels, as in Ctrl+? for Ctrl+Shift+/
 }
 
 Options is cli.Cli {
@@ -51,7 +52,14 @@ fn main() -> u8 {
   (some(app), some(keyboard)) = loaded else return bad_input
 
   audits = options.chosen_platforms().map(platform => audit.run(app, platform, keyboard))
-  findings = Report { file_name: options.keymap.text(), keymap: app, layout: keyboard, audits }
+  findings = Report {
+    file_name: options.keymap.text(),
+    keymap: app,
+    layout: keyboard,
+    audits,
+    label_style: if options.symbols { :symbols } else { :keys },
+  }
+
   overrides = findings.overrides()
   problems = findings.problems()
   io.with_stdout(add => {

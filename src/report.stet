@@ -10,7 +10,13 @@ import ./override { Override }
 import ./press { Obstacle }
 import ./screens { Screens }
 
-pub data Report { file_name: Str, keymap: read Keymap, layout: read Layout, audits: [Audit] }
+pub data Report {
+  file_name: Str,
+  keymap: read Keymap,
+  layout: read Layout,
+  audits: [Audit],
+  label_style: label.Style,
+}
 
 pub type Problem = conflict(Conflict) | unreachable(binding: Int, Obstacle)
 
@@ -31,7 +37,7 @@ pub fn Report.labels(self) -> Text {
 
 fn Report.label_in(self, audit: Audit, binding: Int) -> Text {
   match audit.resolutions[binding] {
-    :keys(presses) => label.of(presses, audit.platform, @layout, :keys)
+    :keys(presses) => label.of(presses, audit.platform, @layout, @label_style)
     :impossible(_) => "(no keys)"
     :other_platform => "n/a"
   }
