@@ -1039,14 +1039,20 @@ fn expect_list(lines: [Str], findings: [model.Finding], last_line: Str) {
   expect lines[2 * findings.size] == last_line
 }
 
-fn expect_models_answer(app: model.App, keyboard: model.Keyboard, named: [model.Platform]) {
-  options = named.map(platform => " -p {platform.name}").join("")
+fn expect_models_answer(
+  app: model.App,
+  keyboard: model.Keyboard,
+  named: [model.Platform],
+  has_symbols: Bool = false,
+) {
+  var options = named.map(platform => " -p {platform.name}").join("")
+  if has_symbols { options.add(" --symbols") }
   result = run_command("app -l keys{options}")
   (cells, printed) = cells_and_problems(result.stdout)
   var lines = printed.lines()
 
   platforms = model.Platform.all.filter(platform => named.is_empty() or named.has(platform))
-  expected = model.Run { app, keyboard, platforms }
+  expected = model.Run { app, keyboard, platforms, has_symbols }
   problems = expected.problems()
   overrides = expected.overrides()
   expect cells == expected.cells()
@@ -1072,6 +1078,7 @@ test "the whole answer matches a simple model's" (
     write_file("keys", keyboard.rows)
     expect_models_answer(app, keyboard, [])
     expect_models_answer(app, keyboard, named)
+    expect_models_answer(app, keyboard, named, has_symbols: true)
     for platform in model.Platform.all { expect_models_answer(app, keyboard, [platform]) }
   })
 }
@@ -1111,6 +1118,35 @@ test "overrides: lines neither lose a conflict nor add one" (
         expect cells_and_problems(told).0 == cells_and_problems(plain).0
       }
     }
+  })
+}
+
+// Takes the labels out of an answer. Each conflict is left with its screens and its platforms.
+fn without_labels(stdout: Str) -> List<Text> {
+  (rows, findings) = cells_and_problems(stdout)
+  var kept = rows.map(row => row[..2].join("  ")), has_labels = false
+  for line in findings.lines() {
+    if has_labels {
+      platforms = model.Platform.all.filter(platform => line.contains(platform.title))
+      kept.push("{line.cut(':').0}: {platforms}")
+    } else {
+      kept.push(line)
+    }
+
+    has_labels = line.contains(" at line ")
+  }
+
+  kept
+}
+
+test "--symbols changes only the labels" (drawn: model.Drawn, keyboard: model.Keyboard)
+    with scenarios {
+  with_keymap(model.App(drawn).text, () => {
+    write_file("keys", keyboard.rows)
+    before = run_command("app -l keys")
+    after = run_command("app -l keys --symbols")
+    expect after.exit_code == before.exit_code and after.stderr == ""
+    expect without_labels(after.stdout) == without_labels(before.stdout)
   })
 }
 

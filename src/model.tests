@@ -20,12 +20,21 @@ table Spelling | text: Str    | mac: Str | windows: Str       | linux: Str {
   win          | "Win+K"      | ""       | "Win+K"            | "Super+K"
   symbol       | "Ctrl+?"     | "⌃⇧/"    | "Ctrl+Shift+/"     | "Ctrl+Shift+/"
   shifted      | "S-C-/"      | "⌃⇧/"    | "Ctrl+Shift+/"     | "Ctrl+Shift+/"
+  bare_symbol  | "?"          | "⇧/"     | "Shift+/"          | "Shift+/"
   third_level  | "@"          | "⌥Q"     | "Ctrl+Alt+Q"       | "AltGr+Q"
   alt_gr       | "AltGr+Q"    | "⌥Q"     | "Ctrl+Alt+Q"       | "AltGr+Q"
   control_alt  | "Alt+Ctrl+Q" | "⌃⌥Q"    | "Ctrl+Alt+Q"       | "Ctrl+Alt+Q"
   fourth_level | "¿"          | "⌥⇧Q"    | "Ctrl+Alt+Shift+Q" | "AltGr+Shift+Q"
   position     | "[KeyC]"     | "C"      | "C"                | "C"
   insert       | "Ins"        | ""       | "Insert"           | "Insert"
+}
+
+// What --symbols makes of those labels. The Shift column of Q has a letter, so ¿ isn't here.
+table with_symbol(label: Str) -> Str? {
+  "⌃⇧/"             => "⌃?"
+  "Ctrl+Shift+/"    => "Ctrl+?"
+  "⇧/" or "Shift+/" => "?"
+  else              => none
 }
 
 const no_cmd_key = "there's no Cmd key (Mod is Cmd on a Mac and Ctrl elsewhere)"
@@ -191,7 +200,13 @@ fn App.occasions(self, a: Binding, b: Binding) -> List<Text> {
 }
 
 // One run of the command. `platforms` are those that it audits, in the order Mac, Windows, Linux.
-pub data Run { app: App, keyboard: Keyboard, platforms: List<Platform> }
+pub data Run { app: App, keyboard: Keyboard, platforms: List<Platform>, has_symbols: Bool }
+
+fn Run.label(self, keys: [Text]) -> Text {
+  keys
+    .map(it => if @has_symbols and with_symbol(it) is some(label) { "{label}" } else { it })
+    .join(" ")
+}
 
 // The cells of the table of labels.
 pub fn Run.cells(self) -> List<List<Text>> {
@@ -201,7 +216,7 @@ pub fn Run.cells(self) -> List<List<Text>> {
     var row: List<Text> = ["n{binding.line}", binding.screens.join(", ")]
     for platform in @platforms {
       row.push(match binding.outcome(platform, @keyboard) {
-        :keys(keys) => keys.join(" ")
+        :keys(keys) => @label(keys)
         :refused(_) => "(no keys)"
         :elsewhere => "n/a"
       })
@@ -235,15 +250,11 @@ fn Run.unreachable(self, binding: Binding) -> List<Finding> {
   })
 }
 
-// Returns a's keys, if the two meet and those are b's keys or the start of them.
+// Labels a's keys, if the two meet and those are b's keys or the start of them.
 fn Run.shared_keys(self, a: Binding, b: Binding, platform: Platform) -> Text? {
   :keys(keys) = a.outcome(platform, @keyboard) else return none
   :keys(others) = b.outcome(platform, @keyboard) else return none
-  if others.starts_with(keys) and not @app.meetings(a, b).is_empty() {
-    keys.join(" ")
-  } else {
-    none
-  }
+  if others.starts_with(keys) and not @app.meetings(a, b).is_empty() { @label(keys) } else { none }
 }
 
 fn Run.takes(self, a: Binding, b: Binding, platform: Platform) -> Bool {

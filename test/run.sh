@@ -46,3 +46,9 @@ awk 'BEGIN {
 expect_exit 1 large.keymap --layout layouts/us.layout
 echo '11 problems: 1 clashing, 10 hiding, 0 unreachable.' > expected
 tail -n 1 out | diff expected -
+
+# The same on a French layout, where every digit needs Shift, and --symbols shows the digits.
+expect_exit 1 large.keymap --layout layouts/fr.layout --symbols
+tail -n 1 out | diff expected -
+grep -qF 'Ctrl+X 9 9 9 9 9 on Windows and Linux' out
+if grep -qF 'Shift' out; then echo "--symbols left a Shift in a label"; exit 1; fi
