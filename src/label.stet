@@ -22,6 +22,26 @@ fn press_label(press: Press, platform: Platform, layout: Layout, style: Style) -
 // Returns the symbol that can stand for a press's Shift and its key together. A letter can't, and
 // nor can a symbol that would be taken for other keys.
 fn shifted_symbol(press: Press, layout: Layout) -> Char? {
+  claim every shown: Char {
+    (result == shown)
+      == (press.held.shift
+        and press.key is :row(row)
+        and layout.rows[row].legends[1] == shown
+        and not unicode.is_letter(shown)
+        and layout.rows[row].symbols[1] is some(symbol)
+        and not is_typed_more_easily(symbol, row, layout)
+        and reads_as(shown, symbol))
+  }
+
+  // Nobody is sent to other keys: as a shortcut, the symbol is this key with Shift and nothing
+  // else.
+  claim if result is some(shown) {
+    any symbol: Char {
+      reads_as(shown, symbol)
+        and every platform: Platform { is_shift_with(press.key, symbol, platform, layout) }
+    }
+  }
+
   if not press.held.shift { return none }
   :row(row) = press.key else return none
   symbol = try layout.rows[row].symbol_at(:shift)
@@ -29,6 +49,19 @@ fn shifted_symbol(press: Press, layout: Layout) -> Char? {
   if unicode.is_letter(legend) { return none }
   if layout.find_symbol(symbol) != Place { row, level: :shift } { return none }
   if reads_as(legend, symbol) { legend } else { none }
+}
+
+// Some key types it without Shift, or an earlier key types it with Shift.
+spec fn is_typed_more_easily(symbol: Char, row: Size, layout: Layout) -> Bool {
+  any at, other in layout.rows {
+    other.symbols[0] == symbol or (at < row and other.symbols[1] == symbol)
+  }
+}
+
+spec fn is_shift_with(key: PhysicalKey, symbol: Char, platform: Platform, layout: Layout) -> Bool {
+  held = Held { ctrl: false, alt: false, shift: true, super: false, alt_gr: false }
+  stroke = Stroke { modifiers: [], key: :symbol(symbol) }
+  press.are_presses_for([Press { held, key }], [stroke], platform, layout)
 }
 
 // Names the modifiers in the order that the platform's own menus use.
