@@ -30,6 +30,8 @@ To audit only some platforms, name each with `--platform`:
 
     tmp/main examples/editor.keymap --layout layouts/de.layout --platform windows
 
+To label `Mod+?` as Ctrl+? and not Ctrl+Shift+/, add `--symbols` (see [Labels](#labels)).
+
 The exit code is 0 if there are no problems, 1 if there are some, 2 for a bad option or file, and 3 if the output couldn't be written. If a pipe closes early, as with `| head`, it's the usual 141.
 
 ## The keymap
@@ -143,6 +145,24 @@ Backquote  none  °
 
 If two keys type a symbol, only the easiest is checked: plain, then Shift, then AltGr, then both, and among equals the earliest row. The other can be bound by its position. So on a US layout with an extra `<` key, `Ctrl+<` means that key, and doesn't clash with `Ctrl+Shift+[Comma]`.
 
+## Labels
+
+A label names the keys to press. With `--symbols`, a press that holds Shift is labeled with the symbol in its key's Shift column, and without Shift. Here are some labels for Windows:
+
+| Layout | Shortcut | Usual label | With `--symbols` |
+|-|-|-|-|
+| US | `Mod+?`, `Mod+Shift+/` or `Mod+Shift+[Slash]` | Ctrl+Shift+/ | Ctrl+? |
+| French | `Mod+1` | Ctrl+Shift+& | Ctrl+1 |
+| German | `Mod+°` | Ctrl+Shift+[Backquote] | Ctrl+° |
+| German | `Mod+[` | Ctrl+Alt+8 | Ctrl+Alt+8, since the AltGr columns aren't used |
+
+A press keeps its usual label if:
+- it's on a named key, as in Shift+Tab;
+- its key's Shift column has a letter, as in Ctrl+Shift+K, or is `none` or missing;
+- the symbol would mean other keys, because it has an easier way to be typed, or is a sign such as `↑` or `⌘`. So with the extra `<` key above, `Ctrl+Shift+[Comma]` is labeled `Ctrl+Shift+,` and not `Ctrl+<`.
+
+This applies to each press of a sequence, in the table, the overrides and the problems. The shortcut in parentheses after an action's name stays as you wrote it. You get the same problems and overrides, in the same order, and the same exit code.
+
 ## What's proved and what's tested
 
 Proved, for every input:
@@ -154,12 +174,14 @@ Proved, for every input:
 - **Conflicts.** The conflicts on a platform are exactly the pairs of bindings whose keys there are equal, or where one's are the start of the other's, on screens that can be active together. The screens that are chosen as an example are those bindings' own, and both are live on them. If they meet on a pair in which neither lists the other's screen, the example is such a pair.
 - **Overrides.** Each override is one of its platform's conflicts, its winner takes its loser, and overrides never go round in a circle. If none of a platform's conflicts is a problem, then among bindings that have the same keys and can all be live together, exactly one overrides all the others. Finding the circles is only tested, and so it's only tested that a binding which takes another gets its override exactly if they aren't in one.
 - **Problems.** The list of problems has every conflict that isn't an override and every unreachable binding of the audits that it's given, once each, and nothing else. The list of overrides likewise has just their overrides. Choosing the platforms to audit, ordering and wording the lists, naming each entry's platforms, and the exit code are only tested.
+- **Shifted symbols.** A press has a symbol for `--symbols` to show exactly if it holds Shift and none of the three exceptions under Labels applies. That symbol is the one in its key's Shift column, and the easiest way to type it is that key with Shift. That it isn't a sign for other keys is checked on every call, by reading it as a shortcut. That reading, and putting the symbol into a label with the other modifiers and presses, are only tested.
 
 The proofs are about calls that return, so they don't rule out a crash. Indexes and arithmetic that the compiler can't prove safe are checked at run time, and so is that a conflict has screens to give as an example, and that the search for circles gets no more than 2^30 bindings or pairs.
 
 Only tested:
 - Reading each notation, a heading's screens and platforms, and a layout's cells. On generated files, just the wrong lines have to be reported, and an action's name before ` = ` has to be read whole or reported.
-- That each label reads back as its own presses. This is tried for every key and combination of modifiers on four layouts, and for generated sequences on generated layouts. That a label never shows another key's character is tried on Turkish and Greek letters.
+- That each label reads back as its own presses. This is tried with and without `--symbols`, for every key and combination of modifiers on five layouts, and for generated sequences on generated layouts. That a label never shows another key's character is tried on Turkish and Greek letters.
 - That renaming a screen changes only its name, and that an answer names no screen but `global` and those that were declared. These are tried on generated keymaps, with names of up to four words.
 - That on each platform, the same pairs are printed with and without a keymap's `overrides:` lines, and the table is the same. This is tried on generated keymaps.
-- What the command prints, and its exit code. The whole answer is compared with a simple model's (src/model.tests) on generated keymaps of up to 12 bindings, with two layouts and any choice of platforms, and on screens that list one another at random. The built program is also run on 100,000 bindings, on 100,000 screens that share their keys, and on a list and a circle of 100,000 screens.
+- That `--symbols` changes only the labels, and that the same keys get the same label however they were spelled. These are tried on generated keymaps.
+- What the command prints, and its exit code. The whole answer is compared with a simple model's (src/model.tests) on generated keymaps of up to 12 bindings, with two layouts, any choice of platforms and with or without `--symbols`, and on screens that list one another at random. The built program is also run on 100,000 bindings, on 100,000 screens that share their keys, and on a list and a circle of 100,000 screens.
