@@ -165,20 +165,26 @@ This applies to each press of a sequence, in the table, the overrides and the pr
 
 ## What's proved and what's tested
 
+The proofs cover the middle of the job: from shortcuts and layout rows that have been read, to the lists of problems and overrides. Two parts are only tested, and every rule below depends on them:
+- **Reading the text.** That's splitting a file into lines and a list into names, and understanding a shortcut's spelling, a heading's platforms and a layout's cells. It's also only tested that a file with no mistakes is accepted.
+- **Giving the answer.** That's obeying the options, writing the labels and messages, putting the lists in order, naming each entry's platforms, and the exit code.
+
 Proved, for every input:
-- **Lines.** Only blank lines and comments are dropped, and the rest stay in order. A keymap's line that has no `=`, and doesn't start with `[`, `screens:`, `together:` or `overrides:`, is reported with its number. So is one that starts with any of those and has an `=`, one with a `#` that stands alone, and one with an `=` that stands alone after its first. Which message it gets is only tested. In files that are accepted, each line with `=` has become a binding, and each line of the layout a row. Splitting a file into lines, reading what's within a line, and that a file with no mistakes is accepted, are only tested.
-- **Screens.** Two screens can be active together exactly if they're the same, one is `global`, or a `together:` line names both, wherever that line is. Only a heading can change the screens and platforms that a binding gets. In a keymap that's accepted, a binding has the screens that are named by the last line above it that starts with `[`, or `global` if there's none. Splitting a list into names, and that bindings get the platforms which their heading names, are only tested.
-- **Lists.** In a keymap that's accepted, a binding has the list of the last `overrides:` line above it, or none if there's no such line or a heading comes between them. That list has none of the binding's own screens, each screen in it can be active with one of them, and a global binding has no list. Which lines are reported for breaking these rules, and the other mistakes in a list, are only tested.
-- **Modifiers.** Reordering or repeating the modifiers of a press doesn't change its keys, or the reason that it has none. Recognizing their spellings, and the `+` or `-` between them, is only tested.
-- **Keys.** On each platform that it's meant for, a binding gets the keys of its own presses, in order. A symbol gets the easiest key that types it. The modifiers held are those that were written and those that the symbol's column needs, as the table above gives them for that platform, and no others. A binding has no keys exactly if the keyboard lacks one that it needs, and the kind of reason that's recorded is true.
-- **Conflicts.** The conflicts on a platform are exactly the pairs of bindings whose keys there are equal, or where one's are the start of the other's, on screens that can be active together. The screens that are chosen as an example are those bindings' own, and both are live on them. If they meet on a pair in which neither lists the other's screen, the example is such a pair.
-- **Overrides.** Each override is one of its platform's conflicts, its winner takes its loser, and overrides never go round in a circle. If none of a platform's conflicts is a problem, then among bindings that have the same keys and can all be live together, exactly one overrides all the others. Finding the circles is only tested, and so it's only tested that a binding which takes another gets its override exactly if they aren't in one.
-- **Problems.** The list of problems has every conflict that isn't an override and every unreachable binding of the audits that it's given, once each, and nothing else. The list of overrides likewise has just their overrides. Choosing the platforms to audit, ordering and wording the lists, naming each entry's platforms, and the exit code are only tested.
-- **Shifted symbols.** A press has a symbol for `--symbols` to show exactly if it holds Shift and none of the three exceptions under Labels applies. That symbol is the one in its key's Shift column, and the easiest way to type it is that key with Shift. That it isn't a sign for other keys is checked on every call, by reading it as a shortcut. That reading, and putting the symbol into a label with the other modifiers and presses, are only tested.
+- **Lines.** Only blank lines and comments are skipped. In files that are accepted, every other keymap line with an `=` has become a binding, in order, and every other layout line a row.
+- **Mistakes.** A keymap's line is reported with its number if it breaks one of the three rules under [Remarks, brackets and equals signs](#remarks-brackets-and-equals-signs). So is a line with no `=` that doesn't start with `[`, `screens:`, `together:` or `overrides:`. Reporting other mistakes, such as a screen that wasn't declared, is only tested.
+- **Screens.** Two screens can be active together exactly if they're the same, one is `global`, or a `together:` line anywhere in the file names both. A binding has the screens of the last heading above it, or `global` if there's none. Only a heading changes which screens and platforms the next bindings get.
+- **`overrides:` lines.** A binding has the list of the last `overrides:` line above it, unless a heading comes between them. In a keymap that's accepted, no global binding has a list, no list has one of its binding's own screens, and each screen in a list can be active with one of the binding's.
+- **Modifiers.** Reordering or repeating the modifiers of a press doesn't change its keys, or the reason that it has none.
+- **Keys.** On each platform that it's meant for, a binding gets the keys of its own presses, in order. A symbol gets the easiest key that types it. A press holds just the modifiers that were written and those that its symbol needs, with the meanings given under [Shortcuts](#shortcuts). A binding has no keys exactly if the keyboard lacks one that it needs, and the reason for that is true.
+- **Conflicts.** On a platform, two bindings conflict exactly if their screens can be active together, and their keys are the same or one's are the start of the other's.
+- **Examples.** Both bindings are live on the screens that are chosen as a conflict's example. If they meet on a pair of screens in which neither lists the other's, the example is such a pair.
+- **Overrides.** On each platform, an override is always a conflict in which the winner takes the loser, and overrides never go round in a circle. If no conflict there is a problem, then among bindings that have the same keys and can all be live together, exactly one overrides all the others. It's only tested that you get every override that you should, and that every pair in a circle is left as a clash.
+- **Problems.** For the platforms that are audited, the list of problems has each conflict that isn't an override once, each unreachable binding once for each reason, and nothing else. The list of overrides has each override once, and nothing else.
+- **Shifted symbols.** A press that holds Shift has a symbol for `--symbols` to show, unless one of the exceptions under [Labels](#labels) applies, and no other press has one. It's the symbol in the key's Shift column, and the easiest way to type it is that key with Shift. Signs for other keys, such as `↑`, are ruled out by a check on every call, and it's only tested that this check rules out the right ones.
 
-The proofs are about calls that return, so they don't rule out a crash. Indexes and arithmetic that the compiler can't prove safe are checked at run time, and so is that a conflict has screens to give as an example, and that the search for circles gets no more than 2^30 bindings or pairs.
+The proofs don't rule out a crash. Some things are checked as the program runs, and stop it if they fail: indexes and arithmetic that the compiler can't prove safe, that a conflict has screens to give as an example, and that the search for circles gets no more than 2^30 bindings or pairs.
 
-Only tested:
+How the rest is tested:
 - Reading each notation, a heading's screens and platforms, and a layout's cells. On generated files, just the wrong lines have to be reported, and an action's name before ` = ` has to be read whole or reported.
 - That each label reads back as its own presses. This is tried with and without `--symbols`, for every key and combination of modifiers on five layouts, and for generated sequences on generated layouts. That a label never shows another key's character is tried on Turkish and Greek letters.
 - That renaming a screen changes only its name, and that an answer names no screen but `global` and those that were declared. These are tried on generated keymaps, with names of up to four words.
