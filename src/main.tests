@@ -48,6 +48,27 @@ test "platforms can be chosen" with scenarios {
   })
 }
 
+test "a second layout is refused, however it's given" with scenarios {
+  spellings = ["--layout ", "--layout=", "-l ", "-l"]
+  options = "{each(spellings)}keys {each(spellings)}{each("us", "keys")}"
+  with_keymap("Comment = Mod+/\nList = Mod+Shift+7\n", () => {
+    write_file("keys", "Digit7 7 /\n")
+    write_file("us", "Digit7 7 &\nSlash / ?\n")
+    expect run_command("app {options}") == CommandResult {
+      exit_code: 2,
+      stderr: "shortcuts: --layout was given twice (see --help)\n",
+    }
+  })
+}
+
+test "the other options can be repeated" with scenarios {
+  with_keymap("Help = ?", () => {
+    expect run_command("app -l keys --symbols -p mac --symbols -p mac") == CommandResult {
+      stdout: "Action  Screens  Mac\nHelp    global   ?\n\nNo problems found.\n",
+    }
+  })
+}
+
 test "the mistakes in both files are reported, and nothing is audited" with scenarios {
   with_keymap("Fine = K\nSave =\n[edtor]", () => {
     write_file("bad", "KeyK k\nKeyK K")
