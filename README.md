@@ -30,6 +30,8 @@ To audit only some platforms, name each with `--platform`:
 
     tmp/main examples/editor.keymap --layout layouts/de.layout --platform windows
 
+A run audits one layout, so giving `--layout` more than once is refused, even with the same file. For several layouts, run it once for each.
+
 To label `Mod+?` as Ctrl+? and not Ctrl+Shift+/, add `--symbols` (see [Labels](#labels)).
 
 The exit code is 0 if there are no problems, 1 if there are some, 2 for a bad option or file, and 3 if the output couldn't be written. If a pipe closes early, as with `| head`, it's the usual 141.

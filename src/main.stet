@@ -47,7 +47,7 @@ fn load<T: Owned>(file: cli.File, parse: fn(Str) -> T fails source.Invalid) -> T
 }
 
 fn main() -> u8 {
-  options = cli.read<Options>("shortcuts") catch e { return cli.report(e) }
+  options = cli.read<Options>("shortcuts", reject_repeats: true) catch e { return cli.report(e) }
   loaded = (load(options.keymap, keymap.parse), load(options.layout, layout.parse))
   (some(app), some(keyboard)) = loaded else return bad_input
 
