@@ -233,6 +233,50 @@ test "a line that breaks several rules gets the first one's message" with scenar
   ])
 }
 
+const lone_separator = "each alternative needs its own line, and a key that's a sign between two "
+  + `presses is written by its word, as in "Space Slash S", or with a comma after it, `
+  + `as in "Space |, S"`
+
+test "alternatives aren't read as a sequence" with scenarios {
+  expect_mistakes("Redo = Ctrl+Y / Ctrl+Shift+Z\nZen = Ctrl+Shift+Z\n", ["1: {lone_separator}"])
+}
+
+test "a sign that separates or joins two presses isn't read as a third" with scenarios {
+  written = each("Ctrl+K , Ctrl+C", "Ctrl + K + C", "C - x", "F1\t|\tF2", "K, / S")
+  expect_mistakes("Comment = Ctrl+K Ctrl+C\nCopy path = {written}\n", ["2: {lone_separator}"])
+}
+
+test "such a sign is a key if it's first or last, or has a modifier or a comma" with scenarios {
+  text = """
+    Save = , W
+    Search = Space Slash S
+    Find = Space /, S
+    Pipe = Space |, S
+    Comment = Ctrl + / K
+    Settings = Ctrl+K ,
+    """
+  with_keymap(text, () => {
+    write_file("keys", "KeyK k K\nKeyS s S\nKeyW w W\nSlash / ?\nComma , <\nBackslash \\ |\n")
+    expect run_command("app --layout keys --platform windows") == CommandResult {
+      exit_code: 1,
+      stdout: """
+        Action    Screens  Windows
+        Save      global   , W
+        Search    global   Space / S
+        Find      global   Space / S
+        Pipe      global   Space Shift+\\ S
+        Comment   global   Ctrl+/ K
+        Settings  global   Ctrl+K ,
+
+        app:2: "Search" (Space Slash S) clashes with "Find" (Space /, S) at line 3
+            on every screen: Space / S on Windows
+        1 problem: 1 clashing, 0 hiding, 0 unreachable.
+
+        """,
+    }
+  })
+}
+
 test "a screen can't override one that it's never active with" with scenarios {
   text = """
     screens: editor, suggest
