@@ -377,4 +377,66 @@ test "an action gets its whole name and its own keys, or is reported" (
   expect keymap.bindings is [only] and only.action == name.trim() and only.written == "Ctrl+K"
 }
 
+// A press by itself, and whether a reader would take it for a separator between two others.
+table Spelling | text: Str  | is_separator: Bool {
+  slash        | "/"        | true
+  bar          | "|"        | true
+  comma        | ","        | true
+  plus         | "+"        | true
+  minus        | "-"        | true
+  letter       | "C"        | false
+  other_sign   | ";"        | false
+  word         | "Slash"    | false
+  bracketed    | "<|>"      | false
+  joined       | "Ctrl+,"   | false
+  spaced       | "Ctrl + /" | false
+  spaced_twice | "Ctrl - +" | false
+  emacs        | "C--"      | false
+  glyph        | "⌘|"       | false
+}
+
+type Step { spelling: Spelling, has_comma: Bool, gap: Gap }
+type Steps = List<Step> where it.size <= 4
+
+test "a sequence gets its own presses, unless one in the middle looks like a separator" (
+  steps: Steps,
+  last: Spelling,
+) {
+  start = steps.map(it => "{it.spelling.text}{if it.has_comma { "," } else { "" }}{it.gap.text}")
+  text = "Fine = K\nAction = {start.join("")}{last.text}"
+  if steps.size > 1 and steps[1..].any(it => it.spelling.is_separator and not it.has_comma) {
+    expect mistakes_in(text) is [only] and only.starts_with("2: each alternative needs its own")
+  } else {
+    spellings = steps.map(it => it.spelling) + [last]
+    expect parse(text).bindings[1].strokes == spellings.flat_map(it => shortcut.parse(it.text))
+  }
+}
+
+// Parts of shortcuts. Some could take a sign that follows them for their own key or separator.
+const fragments: List<Text> = [
+  "K", "C", "Ctrl+", "Ctrl + ", "C-", "⌘", "+", "-", ",", "/", "|", " ",
+]
+
+type Picks = List<u8> where 1 <= it.size <= 4
+
+fn shortcut_of(picks: Picks) -> Text? {
+  text = picks.map(pick => fragments[Int(pick) % fragments.size]).join("")
+  _ = shortcut.parse(text) catch _ { return none }
+  text
+}
+
+test "any two shortcuts that are joined as alternatives are reported" (
+  drawn: [Picks; 8],
+  gaps: [Gap; 2],
+) {
+  joiner = "{gaps[0].text}{each("/", "|")}{gaps[1].text}"
+  shortcuts = drawn.filter_map(shortcut_of)
+  for first in shortcuts {
+    for second in shortcuts {
+      mistakes = mistakes_in("Fine = K\nAction = {first}{joiner}{second}")
+      expect mistakes is [only] and only.starts_with("2: each alternative needs its own")
+    }
+  }
+}
+
 test "any text is read or refused" (text: Text) { _ = mistakes_in(text) }
