@@ -32,6 +32,7 @@
 - A Shift or AltGr that's both written and needed by the symbol counts once. So `Shift+/` is the same as `/` on a German layout, and on Windows so are `Ctrl+@` and `@`.
 - `DEL` in capitals is refused, with or without brackets, since it's Backspace in Emacs and Delete elsewhere. `Del` is Delete.
 - The `+` or `-` after a modifier's word or glyph may have blanks around it, as in `⌘ + K`. A blank that's only after it ends the press, so `Ctrl+ K` is missing a key, and `⌘+ K` is ⌘ with Plus, and then K.
+- A comma after the press before it doesn't excuse a sign between two presses, so `K, / S` is a mistake. A shortcut with several mistakes gets the message of the leftmost.
 - A Mac has no Insert key. On Linux, a layout with no AltGr symbols has no AltGr key.
 - Without `--symbols`, a label names the keys to press, so `Mod+?` is `Ctrl+Shift+/`. A key that types nothing by itself, or whose symbol would mean another key, is labeled by position. A letter is shown as a capital unless that could be taken for another key, as with Turkish `i` and `ı`.
 - With `--symbols`, a press that holds Shift is labeled with the symbol in its key's Shift column, and without Shift. It keeps its usual label if the key is a named one, or that column has a letter or nothing, or the symbol would mean other keys.

@@ -135,6 +135,14 @@ The rules have limits:
 
 Modifiers come before the key in any order, joined by `+` or `-`. Only the one-letter modifiers are case-sensitive. The presses of a sequence are separated by a space, or a comma and a space. A symbol brings the Shift or AltGr that it needs, so on a US layout `Mod+?` and `Mod+Shift+/` are the same.
 
+### Alternatives
+
+Each alternative needs its own line. So it's a mistake if a `/`, `|`, `,`, `+` or `-` has a blank on each side, and is a whole press, with no modifier, between two other presses. That refuses `Ctrl+Y / Ctrl+Shift+Z`, `Ctrl+K , Ctrl+C`, `Ctrl + K + C` and `C - x`.
+
+For the key, write its word, as in `Space Slash S`, or a comma after it, as in `Space |, S`. A menu label can still be `Space / S`. A first or last press needs neither, as in `, W` and `Ctrl+K ,`, and nor does one with a modifier, as in `Ctrl + / K`.
+
+The rule has limits. Other signs are still keys, so `Ctrl+Y ; Ctrl+Z` is three presses. And `Ctrl+Y, Ctrl+Z` is still a sequence.
+
 ## The layout
 
 Each row has a key's name, and then what it types plain, with Shift, with AltGr and with both. Write `none` for a dead key or a gap, and leave out the named keys above. A row with only a name, such as `NumpadAdd`, can be bound by position. layouts/ has US, German and French tables.
@@ -188,7 +196,8 @@ The proofs don't rule out a crash. Some things are checked as the program runs, 
 
 How the rest is tested:
 - Reading each notation, a heading's screens and platforms, and a layout's cells. On generated files, just the wrong lines have to be reported, and an action's name before ` = ` has to be read whole or reported.
-- That each label reads back as its own presses. This is tried with and without `--symbols`, for every key and combination of modifiers on five layouts, and for generated sequences on generated layouts. That a label never shows another key's character is tried on Turkish and Greek letters.
+- That two shortcuts joined by ` / ` or ` | ` are reported, and that a sequence otherwise gets its own presses, as under [Alternatives](#alternatives). These are tried on generated shortcuts.
+- That each label reads back as its own presses, once a sign between two presses is given its comma. This is tried with and without `--symbols`, for every key and combination of modifiers on five layouts, and for generated sequences on generated layouts. That a label never shows another key's character is tried on Turkish and Greek letters.
 - That renaming a screen changes only its name, and that an answer names no screen but `global` and those that were declared. These are tried on generated keymaps, with names of up to four words.
 - That on each platform, the same pairs are printed with and without a keymap's `overrides:` lines, and the table is the same. This is tried on generated keymaps.
 - That `--symbols` changes only the labels, and that the same keys get the same label however they were spelled. These are tried on generated keymaps.

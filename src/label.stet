@@ -1,4 +1,4 @@
-// Menu labels. Each is itself a shortcut, which reads back as the presses that it stands for.
+// Menu labels. Each press's label is itself a shortcut, which reads back as that press.
 import unicode
 import ./layout { Layout, Place }
 import ./press { Held, PhysicalKey, Platform, Press }

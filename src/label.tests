@@ -51,7 +51,7 @@ test "a label never shows a character that's only on another key" {
 test "with symbols, the Shift column stands for Shift and the key" {
   help = each("Mod+?", "Mod+Shift+/", "Mod+Shift+[Slash]")
   expect labels(help, samples.us(), :symbols) == "⌘? | Ctrl+? | Ctrl+?"
-  expect labels("Shift+Super+Alt+Ctrl+1 / _", samples.us(), :symbols)
+  expect labels("Shift+Super+Alt+Ctrl+1 /, _", samples.us(), :symbols)
     == "⌃⌥⌘! / _ | Win+Ctrl+Alt+! / _ | Super+Ctrl+Alt+! / _"
   expect labels("Mod+1", samples.french(), :symbols) == "⌘1 | Ctrl+1 | Ctrl+1"
   expect labels("Mod+°", samples.german(), :symbols) == "⌘° | Ctrl+° | Ctrl+°"
@@ -146,6 +146,16 @@ type Rows = List<[u8; 4]> where 1 <= it.size <= 6
 type Written { modifiers: List<shortcut.Modifier>, row: u8 }
 type Sequence = List<Written> where 1 <= it.size <= 4
 
+// A label can be "Space / S", which a keymap has to spell "Space /, S".
+fn as_in_keymap(label: Str) -> Text {
+  var words = label.split(' ').map(word => "{word}")
+  for at in 1..words.size - 1 {
+    if words[at] is "/" | "|" | "," | "+" | "-" { words[at].add(",") }
+  }
+
+  words.join(" ")
+}
+
 test "a sequence's label reads back, on a generated layout" (rows: Rows, sequence: Sequence) {
   var table_text = ""
   for at, picks in rows {
@@ -163,8 +173,8 @@ test "a sequence's label reads back, on a generated layout" (rows: Rows, sequenc
     // A sequence that needs a modifier which this keyboard lacks has no label.
     presses = press.resolve_all(strokes, platform, keyboard) catch _ { continue }
     for style in Style.all {
-      label = of(presses, platform, keyboard, style)
-      expect press.resolve_all(shortcut.parse(label), platform, keyboard) == presses
+      written = as_in_keymap(of(presses, platform, keyboard, style))
+      expect press.resolve_all(shortcut.parse(written), platform, keyboard) == presses
     }
   }
 }

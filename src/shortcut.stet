@@ -36,7 +36,7 @@ pub type WrittenKey =
 // One press, as it was written.
 pub data Stroke { modifiers: List<Modifier>, key: WrittenKey }
 
-pub type SyntaxError = no_key | unknown_key(Text) | ambiguous_del
+pub type SyntaxError = no_key | unknown_key(Text) | ambiguous_del | lone_separator
 
 pub SyntaxError is Shown {
   fn text(self) -> Text {
@@ -44,6 +44,9 @@ pub SyntaxError is Shown {
       :no_key => "the shortcut is missing a key"
       :unknown_key(word) => "\"{word}\" isn't a key, or modifiers followed by a key"
       :ambiguous_del => "DEL is Backspace in Emacs and Delete elsewhere, so write one of those"
+      :lone_separator => "each alternative needs its own line, and a key that's a sign between two "
+        + `presses is written by its word, as in "Space Slash S", or with a comma after it, `
+        + `as in "Space |, S"`
     }
   }
 }
@@ -105,6 +108,13 @@ pub fn parse(text: Str) -> List<Stroke> {
 
     (word, after_word) = rest.cut_in(blanks)
     is_last = after_word is none
+
+    // Between two presses, these are likelier to separate or join them than to be keys.
+    is_between = not strokes.is_empty() and not is_last
+    if is_between and modifiers.is_empty() and word is "/" | "|" | "," | "+" | "-" {
+      fail SyntaxError.lone_separator
+    }
+
     key_name = if is_last or word == "," { word } else { word.trim_suffix(",") }
     strokes.push(Stroke { modifiers, key: parse_key(key_name) })
     rest = (after_word else return strokes).trim_start()
