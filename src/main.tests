@@ -483,6 +483,60 @@ test "only the easiest of two keys that type a symbol is checked" with scenarios
   })
 }
 
+test "a number pad doesn't hide a clash, and its keys can be bound by position" with scenarios {
+  text = """
+    Zoom in = Mod+Plus
+    Superscript = Mod+Shift+=
+    Expand = Mod+[NumpadAdd]
+    Expand all = Mod+*
+    """
+  with_keymap(text, () => {
+    write_file("keys", "NumpadAdd +\nEqual = +\nNumpadMultiply *\n")
+    expect run_command("app --layout keys --platform windows --symbols") == CommandResult {
+      exit_code: 1,
+      stdout: """
+        Action       Screens  Windows
+        Zoom in      global   Ctrl++
+        Superscript  global   Ctrl++
+        Expand       global   Ctrl+[NumpadAdd]
+        Expand all   global   Ctrl+*
+
+        app:1: "Zoom in" (Mod+Plus) clashes with "Superscript" (Mod+Shift+=) at line 2
+            on every screen: Ctrl++ on Windows
+        1 problem: 1 clashing, 0 hiding, 0 unreachable.
+
+        """,
+    }
+  })
+}
+
+test "a number pad in any case comes after every column of the other keys" with scenarios {
+  text = """
+    Tab 1 = Mod+1
+    Heading = Mod+Shift+[Digit1]
+    Bookmark = Mod+[Numpad1]
+    Tag = Mod+#
+    """
+  with_keymap(text, () => {
+    write_file("keys", "Digit1 & 1\nDigit3 \" 3 #\nnumpad1 1\nNUMPADHASH #\n")
+    expect run_command("app --layout keys --platform linux") == CommandResult {
+      exit_code: 1,
+      stdout: """
+        Action    Screens  Linux
+        Tab 1     global   Ctrl+Shift+&
+        Heading   global   Ctrl+Shift+&
+        Bookmark  global   Ctrl+[numpad1]
+        Tag       global   Ctrl+AltGr+"
+
+        app:1: "Tab 1" (Mod+1) clashes with "Heading" (Mod+Shift+[Digit1]) at line 2
+            on every screen: Ctrl+Shift+& on Linux
+        1 problem: 1 clashing, 0 hiding, 0 unreachable.
+
+        """,
+    }
+  })
+}
+
 test "I and İ mean the i key, on a Turkish layout or any other" with scenarios {
   rows = each("Dotless ı I\nDotted i İ", "Dotted i I")
   with_keymap("Italic = {each("I", "İ")}\nInfo = [Dotted]", () => {
