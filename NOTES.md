@@ -19,6 +19,7 @@
 13. `--symbols` changes nothing but the labels and the table's padding. I'm told of the same problems and overrides, in the same order, with the same exit code.
 14. Two bindings with the same keys on a platform have the same label there, however they were spelled.
 15. If I join two shortcuts with ` / ` or ` | `, that line is reported with its number.
+16. Adding `Numpad` rows, anywhere in my layout, never changes the keys of a shortcut that had keys without any such rows.
 
 ## Other rules
 - A capital letter doesn't mean Shift. `Ctrl+K` and `Ctrl+k` are the same, and so are `G` and `g`.

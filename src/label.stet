@@ -1,6 +1,6 @@
 // Menu labels. Each press's label is itself a shortcut, which reads back as that press.
 import unicode
-import ./layout { Layout, Place }
+import ./layout { Layout, Place, is_pad_key, is_same_kind }
 import ./press { Held, PhysicalKey, Platform, Press }
 import ./shortcut { Stroke }
 
@@ -29,7 +29,7 @@ fn shifted_symbol(press: Press, layout: Layout) -> Char? {
         and layout.rows[row].legends[1] == shown
         and not unicode.is_letter(shown)
         and layout.rows[row].symbols[1] is some(symbol)
-        and not is_typed_more_easily(symbol, row, layout)
+        and not is_typed_another_way(symbol, row, layout)
         and reads_as(shown, symbol))
   }
 
@@ -51,10 +51,15 @@ fn shifted_symbol(press: Press, layout: Layout) -> Char? {
   if reads_as(legend, symbol) { legend } else { none }
 }
 
-// Some key types it without Shift, or an earlier key types it with Shift.
-spec fn is_typed_more_easily(symbol: Char, row: Size, layout: Layout) -> Bool {
-  any at, other in layout.rows {
-    other.symbols[0] == symbol or (at < row and other.symbols[1] == symbol)
+// A key of this one's kind types it without Shift, or an earlier one does with Shift. Or this key
+// is on the number pad, and one that isn't types it in any way.
+spec fn is_typed_another_way(symbol: Char, row: Size, layout: Layout) -> Bool {
+  row < layout.rows.size and any at, other in layout.rows {
+    if is_same_kind(other, layout.rows[row]) {
+      other.symbols[0] == symbol or (at < row and other.symbols[1] == symbol)
+    } else {
+      not is_pad_key(other) and any column in 0..4 { other.symbols[column] == symbol }
+    }
   }
 }
 

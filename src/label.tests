@@ -78,6 +78,11 @@ test "with symbols, Shift stays if the symbol would mean other keys" {
     == "Shift+, < ! Shift+2 Shift+* Shift+3 Shift+4 Shift+[Dead]"
 }
 
+test "with symbols, a pad's key only shows a symbol that no other key types" {
+  keyboard = layout.parse("Numpad1 1 !\nNumpad2 2 @\nKeyQ q Q @")
+  expect label_for("S-1 S-2", :linux, keyboard, :symbols) == "! Shift+2"
+}
+
 test "a symbol is shown as the table has it, even if AltGr types it elsewhere" {
   keyboard = layout.parse("KeyQ q Q @\nDigit2 2 @\nDigit4 4 Ⅳ")
   expect label_for("S-2 S-4", :linux, keyboard, :symbols) == "@ Ⅳ"
@@ -142,7 +147,8 @@ const awkward_symbols: List<Text> = [
   "\u{301}",
 ]
 
-type Rows = List<[u8; 4]> where 1 <= it.size <= 6
+type DrawnRow { is_on_pad: Bool, picks: [u8; 4] }
+type Rows = List<DrawnRow> where 1 <= it.size <= 6
 type Written { modifiers: List<shortcut.Modifier>, row: u8 }
 type Sequence = List<Written> where 1 <= it.size <= 4
 
@@ -158,15 +164,15 @@ fn as_in_keymap(label: Str) -> Text {
 
 test "a sequence's label reads back, on a generated layout" (rows: Rows, sequence: Sequence) {
   var table_text = ""
-  for at, picks in rows {
-    cells = picks.map(pick => awkward_symbols[Int(pick) % awkward_symbols.size])
-    table_text.add("Key{at} {cells.join(" ")}\n")
+  for at, row in rows {
+    cells = row.picks.map(pick => awkward_symbols[Int(pick) % awkward_symbols.size])
+    table_text.add("{if row.is_on_pad { "Numpad" } else { "Key" }}{at} {cells.join(" ")}\n")
   }
 
   keyboard = layout.parse(table_text)
   strokes = sequence.map(it => Stroke {
     modifiers: it.modifiers,
-    key: :position("Key{Int(it.row) % rows.size}"),
+    key: :position(keyboard.rows[Int(it.row) % rows.size].name),
   })
 
   for platform in Platform.all {

@@ -24,16 +24,26 @@ pub fn Layout.find_symbol(self, symbol: Char) -> Place? {
     place.row < @rows.size and @rows[place.row].symbol_at(place.level) == symbol
   }
 
-  // If any key types the symbol, it's found, and in a way that's no harder.
+  // If any key types the symbol, it's found. A key of the same kind is only passed over for a way
+  // that's no harder, and only the pad's keys are passed over for the other kind.
   claim every row in @rows {
     every level: Level {
-      if row.symbol_at(level) == symbol { result is some(place) and Int(place.level) <= Int(level) }
+      if row.symbol_at(level) == symbol {
+        result is some(place)
+          and if is_same_kind(row, @rows[place.row]) {
+            Int(place.level) <= Int(level)
+          } else {
+            is_pad_key(row)
+          }
+      }
     }
   }
 
-  // No earlier key types it as easily.
+  // No earlier key of its kind types it as easily.
   claim if result is some(place) {
-    every row in @rows[..place.row] { row.symbol_at(place.level) != symbol }
+    every row in @rows[..place.row] {
+      if is_same_kind(row, @rows[place.row]) { row.symbol_at(place.level) != symbol }
+    }
   }
 
   for level in Level.all {
@@ -44,6 +54,9 @@ pub fn Layout.find_symbol(self, symbol: Char) -> Place? {
 
   none
 }
+
+pub spec fn is_pad_key(row: Row) -> Bool { row.name.bytes.starts_with_no_case_ascii("Numpad") }
+pub spec fn is_same_kind(a: Row, b: Row) -> Bool { is_pad_key(a) == is_pad_key(b) }
 
 pub fn Layout.find_name(self, name: Str) -> Size? {
   @rows.find_where(row => row.name.equals_no_case_ascii(name))

@@ -24,6 +24,17 @@ test "the easiest way wins, and then the earliest" {
   expect layout.way_to_type('!') == "D shift_alt_gr"
 }
 
+test "only a name that starts with Numpad is on the pad" {
+  on_pad = each("Numpad", "Numpad1", "numpad_add", "NUMPADX")
+  other = each("Num1", "Numpa", "KeyNumpad", "_Numpad1")
+  expect parse("{on_pad} +\n{other} none none none +").way_to_type('+') == "{other} shift_alt_gr"
+}
+
+test "among the pad's keys too, the easiest way wins, and then the earliest" {
+  layout = parse("NumpadA , <\nKeyA a\nNumpadB <\nNumpadC <")
+  expect layout.way_to_type('<') == "NumpadB plain"
+}
+
 test "the given layouts type all of ASCII, apart from their dead keys" {
   for (layout, dead) in [(samples.us(), ""), (samples.german(), "^`"), (samples.french(), "`~")] {
     for byte in u8(33)..=126 {

@@ -7,8 +7,12 @@ pub table Platform | title: Str {
   linux            | "Linux"
 }
 
+const full_rows = "KeyK k K\nKeyC c C\nKeyQ q Q @ ¿\nSlash / ?\n"
+
+// The number pad only repeats other keys' symbols, so it changes no answer.
 pub table Keyboard | rows: Str {
-  full             | "KeyK k K\nKeyC c C\nKeyQ q Q @ ¿\nSlash / ?\n"
+  full             | full_rows
+  padded           | "NumpadDivide / ¿\nnumpad0 ? k\n" + full_rows + "NUMPAD_AT @\n"
   small            | "KeyK k K\nKeyQ q Q\nSlash / ?\n"
 }
 

@@ -1,5 +1,5 @@
 // Turns what was written into the keys that a person presses, on one platform and one layout.
-import ./layout { Layout, Level }
+import ./layout { Layout, Level, is_pad_key, is_same_kind }
 import ./shortcut { FixedKey, Modifier, Stroke, WrittenKey }
 
 pub table Platform | title: Str {
@@ -78,9 +78,24 @@ pub proof fn order_is_ignored(a: Stroke, b: Stroke, platform: Platform, layout: 
   claim outcome(a, platform, layout) == outcome(b, platform, layout)
 }
 
+// Adding a number pad's rows, anywhere in a layout, never changes the keys of a press that had
+// keys.
+pub proof fn pad_changes_no_keys(stroke: Stroke, platform: Platform, bare: Layout, padded: Layout) {
+  require bare.rows == padded.rows.filter(row => not is_pad_key(row))
+
+  claim if outcome(stroke, platform, bare) is :pressed(before) {
+    outcome(stroke, platform, padded) is :pressed(after)
+      and after.held == before.held
+      and match before.key {
+        :fixed(_) => after.key == before.key
+        :row(row) => after.key is :row(moved) and padded.rows[moved] == bare.rows[row]
+      }
+  }
+}
+
 type Outcome = pressed(Press) | refused(Obstacle)
 
-// Holds a failure as a value, so that the claim above covers shortcuts that can't be pressed too.
+// Holds a failure as a value, so that the claims above cover shortcuts that can't be pressed too.
 fn outcome(stroke: Stroke, platform: Platform, layout: Layout) -> Outcome {
   :pressed(resolve(stroke, platform, layout) catch obstacle { return :refused(obstacle) })
 }
@@ -159,15 +174,23 @@ spec fn holds_just(held: Held, written: [Modifier], column: Int, platform: Platf
   }
 }
 
-// This cell has the symbol, and no cell in an earlier column does, or one above it.
-spec fn is_easiest(layout: Layout, row: Int, column: Int, symbol: Char) -> Bool {
+// This cell has the symbol. Among keys of its kind, no cell in an earlier column does, or one above
+// it. It's only on the number pad if every cell that has the symbol is.
+spec fn is_chosen(layout: Layout, row: Int, column: Int, symbol: Char) -> Bool {
   0 <= row < layout.rows.size
     and 0 <= column < 4
     and layout.rows[row].symbols[column] == symbol
-    and every other in layout.rows {
-      every easier in 0..column { other.symbols[easier] != symbol }
+    and every at, other in layout.rows {
+      every rival in 0..4 {
+        if other.symbols[rival] == symbol {
+          if is_same_kind(other, layout.rows[row]) {
+            column < rival or (column == rival and row <= at)
+          } else {
+            is_pad_key(other)
+          }
+        }
+      }
     }
-    and every above in 0..row { layout.rows[above].symbols[column] != symbol }
 }
 
 spec fn is_press_for(press: Press, stroke: Stroke, platform: Platform, layout: Layout) -> Bool {
@@ -179,7 +202,7 @@ spec fn is_press_for(press: Press, stroke: Stroke, platform: Platform, layout: L
       and layout.rows[row].name.equals_no_case_ascii(name)
       and holds_just(press.held, stroke.modifiers, 0, platform)
     :symbol(symbol) => press.key is :row(row) and any column in 0..4 {
-      is_easiest(layout, row, column, symbol)
+      is_chosen(layout, row, column, symbol)
         and holds_just(press.held, stroke.modifiers, column, platform)
     }
   }
