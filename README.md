@@ -155,6 +155,8 @@ Backquote  none  °
 
 If two keys type a symbol, only the easiest is checked: plain, then Shift, then AltGr, then both, and among equals the earliest row. The other can be bound by its position. So on a US layout with an extra `<` key, `Ctrl+<` means that key, and doesn't clash with `Ctrl+Shift+[Comma]`.
 
+The number pad comes last. A row whose name starts with `Numpad`, in any case, is only chosen for a symbol if no other kind of row has that symbol in any column. Among such rows too, the easiest is chosen. So with the rows `Equal = +` and `NumpadAdd +`, `Mod+Plus` is `Mod+Shift+=`. The pad's key is bound and labeled by its position, as `Mod+[NumpadAdd]`.
+
 ## Labels
 
 A label names the keys to press. With `--symbols`, a press that holds Shift is labeled with the symbol in its key's Shift column, and without Shift. Here are some labels for Windows:
@@ -169,7 +171,7 @@ A label names the keys to press. With `--symbols`, a press that holds Shift is l
 A press keeps its usual label if:
 - it's on a named key, as in Shift+Tab;
 - its key's Shift column has a letter, as in Ctrl+Shift+K, or is `none` or missing;
-- the symbol would mean other keys, because it has an easier way to be typed, or is a sign such as `↑` or `⌘`. So with the extra `<` key above, `Ctrl+Shift+[Comma]` is labeled `Ctrl+Shift+,` and not `Ctrl+<`.
+- the symbol would mean other keys, because [another way to type it is chosen](#the-layout), or it's a sign such as `↑` or `⌘`. So with the extra `<` key above, `Ctrl+Shift+[Comma]` is labeled `Ctrl+Shift+,` and not `Ctrl+<`.
 
 This applies to each press of a sequence, in the table, the overrides and the problems. The shortcut in parentheses after an action's name stays as you wrote it. You get the same problems and overrides, in the same order, and the same exit code.
 
@@ -185,12 +187,13 @@ Proved, for every input:
 - **Screens.** Two screens can be active together exactly if they're the same, one is `global`, or a `together:` line anywhere in the file names both. A binding has the screens of the last heading above it, or `global` if there's none. Only a heading changes which screens and platforms the next bindings get.
 - **`overrides:` lines.** A binding has the list of the last `overrides:` line above it, unless a heading comes between them. In a keymap that's accepted, no global binding has a list, no list has one of its binding's own screens, and each screen in a list can be active with one of the binding's.
 - **Modifiers.** Reordering or repeating the modifiers of a press doesn't change its keys, or the reason that it has none.
-- **Keys.** On each platform that it's meant for, a binding gets the keys of its own presses, in order. A symbol gets the easiest key that types it. A press holds just the modifiers that were written and those that its symbol needs, with the meanings given under [Shortcuts](#shortcuts). A binding has no keys exactly if the keyboard lacks one that it needs, and the reason for that is true.
+- **Keys.** On each platform that it's meant for, a binding gets the keys of its own presses, in order. A symbol gets the easiest key that types it, and one on the number pad only if no other key does. A press holds just the modifiers that were written and those that its symbol needs, with the meanings given under [Shortcuts](#shortcuts). A binding has no keys exactly if the keyboard lacks one that it needs, and the reason for that is true.
+- **The number pad.** If a press has keys on a layout with no `Numpad` rows, it has the same keys after any such rows are added, anywhere.
 - **Conflicts.** On a platform, two bindings conflict exactly if their screens can be active together, and their keys are the same or one's are the start of the other's.
 - **Examples.** Both bindings are live on the screens that are chosen as a conflict's example. If they meet on a pair of screens in which neither lists the other's, the example is such a pair.
 - **Overrides.** On each platform, an override is always a conflict in which the winner takes the loser, and overrides never go round in a circle. If no conflict there is a problem, then among bindings that have the same keys and can all be live together, exactly one overrides all the others. It's only tested that you get every override that you should, and that every pair in a circle is left as a clash.
 - **Problems.** For the platforms that are audited, the list of problems has each conflict that isn't an override once, each unreachable binding once for each reason, and nothing else. The list of overrides has each override once, and nothing else.
-- **Shifted symbols.** A press that holds Shift has a symbol for `--symbols` to show, unless one of the exceptions under [Labels](#labels) applies, and no other press has one. It's the symbol in the key's Shift column, and the easiest way to type it is that key with Shift. Signs for other keys, such as `↑`, are ruled out by a check on every call, and it's only tested that this check rules out the right ones.
+- **Shifted symbols.** A press that holds Shift has a symbol for `--symbols` to show, unless one of the exceptions under [Labels](#labels) applies, and no other press has one. It's the symbol in the key's Shift column, and as a shortcut it means that key with Shift. Signs for other keys, such as `↑`, are ruled out by a check on every call, and it's only tested that this check rules out the right ones.
 
 The proofs don't rule out a crash. Some things are checked as the program runs, and stop it if they fail: indexes and arithmetic that the compiler can't prove safe, that a conflict has screens to give as an example, and that the search for circles gets no more than 2^30 bindings or pairs.
 
@@ -201,4 +204,4 @@ How the rest is tested:
 - That renaming a screen changes only its name, and that an answer names no screen but `global` and those that were declared. These are tried on generated keymaps, with names of up to four words.
 - That on each platform, the same pairs are printed with and without a keymap's `overrides:` lines, and the table is the same. This is tried on generated keymaps.
 - That `--symbols` changes only the labels, and that the same keys get the same label however they were spelled. These are tried on generated keymaps.
-- What the command prints, and its exit code. The whole answer is compared with a simple model's (src/model.tests) on generated keymaps of up to 12 bindings, with two layouts, any choice of platforms and with or without `--symbols`, and on screens that list one another at random. The built program is also run on 100,000 bindings, on 100,000 screens that share their keys, and on a list and a circle of 100,000 screens.
+- What the command prints, and its exit code. The whole answer is compared with a simple model's (src/model.tests) on generated keymaps of up to 12 bindings, with three layouts, any choice of platforms and with or without `--symbols`, and on screens that list one another at random. The built program is also run on 100,000 bindings, on 100,000 screens that share their keys, and on a list and a circle of 100,000 screens.

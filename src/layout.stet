@@ -17,8 +17,10 @@ pub data Layout { rows: List<Row> }
 pub data Place { row: Size, level: Level }
 
 pub fn Row.symbol_at(self, level: Level) -> Char? { @symbols[Int(level)] }
+fn Row.is_on_pad(self) -> Bool { @name.bytes.starts_with_no_case_ascii("Numpad") }
 
-// Finds the easiest way to type a symbol. Of two keys that are as easy, the earlier one wins.
+// Finds the easiest way to type a symbol, and only uses the number pad if no other key types it. Of
+// two keys that are as easy, the earlier one wins.
 pub fn Layout.find_symbol(self, symbol: Char) -> Place? {
   claim if result is some(place) {
     place.row < @rows.size and @rows[place.row].symbol_at(place.level) == symbol
@@ -46,9 +48,10 @@ pub fn Layout.find_symbol(self, symbol: Char) -> Place? {
     }
   }
 
-  for level in Level.all {
-    if @rows.find_where(row => row.symbol_at(level) == symbol) is some(row) {
-      return Place { row, level }
+  for on_pad in [false, true] {
+    for level in Level.all {
+      found = @rows.find_where(row => row.symbol_at(level) == symbol and row.is_on_pad() == on_pad)
+      if found is some(row) { return Place { row, level } }
     }
   }
 
