@@ -537,6 +537,29 @@ test "a number pad in any case comes after every column of the other keys" with 
   })
 }
 
+test "↵ is Enter and − is Minus, even if a key types them" with scenarios {
+  with_keymap("Send = ⌘↵\nRun = Mod+Enter\nZoom out = ⌘−\nFold = Mod+Minus\n", () => {
+    write_file("keys", each("Minus - _\n", "Hook ↵\nDash −\nMinus - _\n"))
+    expect run_command("app --layout keys --platform mac") == CommandResult {
+      exit_code: 1,
+      stdout: """
+        Action    Screens  Mac
+        Send      global   ⌘↩
+        Run       global   ⌘↩
+        Zoom out  global   ⌘-
+        Fold      global   ⌘-
+
+        app:1: "Send" (⌘↵) clashes with "Run" (Mod+Enter) at line 2
+            on every screen: ⌘↩ on Mac
+        app:3: "Zoom out" (⌘−) clashes with "Fold" (Mod+Minus) at line 4
+            on every screen: ⌘- on Mac
+        2 problems: 2 clashing, 0 hiding, 0 unreachable.
+
+        """,
+    }
+  })
+}
+
 test "I and İ mean the i key, on a Turkish layout or any other" with scenarios {
   rows = each("Dotless ı I\nDotted i İ", "Dotted i I")
   with_keymap("Italic = {each("I", "İ")}\nInfo = [Dotted]", () => {
