@@ -32,6 +32,12 @@ test "a key is named by its position if its symbol would mislead" {
     == "ı i [LessAgain] Shift+[Dead] [Arrow] [Loop] µ"
 }
 
+test "a key that types ↵ or − isn't labeled with it, since that means another key" {
+  keyboard = layout.parse("Hook ↵\nDash −\nMinus - _")
+  expect label_for("[Hook] [Dash] ↵ −", :mac, keyboard) == "[Hook] [Dash] ↩ -"
+  expect label_for("S-1 S-2", :mac, layout.parse("One 1 −\nTwo 2 ↵"), :symbols) == "⇧1 ⇧2"
+}
+
 test "the Turkish i key isn't labeled I, which is on the ı key" {
   turkish = layout.parse("KeyI ı I\nQuote i İ")
   expect label_for("Ctrl+[Quote] Ctrl+[KeyI]", :linux, turkish) == "Ctrl+i Ctrl+ı"
@@ -140,6 +146,8 @@ const awkward_symbols: List<Text> = [
   "⌘",
   "⇧",
   "↩",
+  "↵",
+  "−",
   "ı",
   "İ",
   "ß",

@@ -7,13 +7,13 @@ pub table Platform | title: Str {
   linux            | "Linux"
 }
 
-const full_rows = "KeyK k K\nKeyC c C\nKeyQ q Q @ ¿\nSlash / ?\n"
+const full_rows = "KeyK k K\nKeyC c C\nKeyQ q Q @ ¿\nSlash / ?\nSigns − ↵\nMinus - _\n"
 
 // The number pad only repeats other keys' symbols, so it changes no answer.
 pub table Keyboard | rows: Str {
   full             | full_rows
   padded           | "NumpadDivide / ¿\nnumpad0 ? k\n" + full_rows + "NUMPAD_AT @\n"
-  small            | "KeyK k K\nKeyQ q Q\nSlash / ?\n"
+  small            | "KeyK k K\nKeyQ q Q\nSlash / ?\nMinus - _\n"
 }
 
 // Spellings, and the labels of the keys that they mean, worked out by hand.
@@ -31,6 +31,10 @@ table Spelling | text: Str    | mac: Str | windows: Str       | linux: Str {
   fourth_level | "¿"          | "⌥⇧Q"    | "Ctrl+Alt+Shift+Q" | "AltGr+Shift+Q"
   position     | "[KeyC]"     | "C"      | "C"                | "C"
   insert       | "Ins"        | ""       | "Insert"           | "Insert"
+  enter        | "Enter"      | "↩"      | "Enter"            | "Enter"
+  enter_sign   | "↵"          | "↩"      | "Enter"            | "Enter"
+  minus        | "Minus"      | "-"      | "-"                | "-"
+  minus_sign   | "−"          | "-"      | "-"                | "-"
 }
 
 // What --symbols makes of those labels. The Shift column of Q has a letter, so ¿ isn't here.

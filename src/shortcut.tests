@@ -92,6 +92,19 @@ test "keys have aliases" {
   expect parse_key("[KeyZ]") == :position("KeyZ")
 }
 
+// The signs that menus and manuals print for a key, each with that key's word.
+const signs = "↩Enter ⏎Enter ↵Enter ⎋Esc ⇥Tab ␣Space ⌫Backspace ⌦Delete ↖Home ↘End ⇞PageUp "
+  + "⇟PageDown ←Left →Right ↑Up ↓Down −Minus"
+
+test "a key's sign means what its word does, and joins nothing, wherever it's written" {
+  before = each("", "K ", "K, ", "Ctrl", "Ctrl ", "Ctrl+", "Ctrl - ", "C", "C-", "⌘", "⌘+", "⌘ ")
+  after = each("", "K", " K", ", K", " Ctrl+K", "+K", "-")
+  for entry in signs.words() {
+    sign = entry.first_chars(1)
+    expect meaning("{before}{sign}{after}") == meaning("{before}{entry[sign.size..]}{after}")
+  }
+}
+
 test "no two named keys share a name" {
   key = each(NamedKey.all)
   for name in [key.label, key.mac_label] { expect fixed_key(name) == :named(key) }
