@@ -135,6 +135,8 @@ The rules have limits:
 
 Modifiers come before the key in any order, joined by `+` or `-`. Only the one-letter modifiers are case-sensitive. The presses of a sequence are separated by a space, or a comma and a space. A symbol brings the Shift or AltGr that it needs, so on a US layout `Mod+?` and `Mod+Shift+/` are the same.
 
+As a key, `↵` is another spelling of `Enter`, and `−` (U+2212) of `Minus`. As with `↑`, that holds even on a layout with a key that types one, so bind such a key by its position. `−` never joins a modifier to its key. Labels keep `↩` and `-`.
+
 ### Alternatives
 
 Each alternative needs its own line. So it's a mistake if a `/`, `|`, `,`, `+` or `-` has a blank on each side, and is a whole press, with no modifier, between two other presses. That refuses `Ctrl+Y / Ctrl+Shift+Z`, `Ctrl+K , Ctrl+C`, `Ctrl + K + C` and `C - x`.

@@ -8,7 +8,7 @@ pub type Modifier = ctrl | alt | shift | alt_gr | super | cmd | win | mod
 
 // The keys that are the same on every layout. The aliases are in lower case.
 pub table NamedKey | label: Str  | mac_label: Str | aliases: Str {
-  enter            | "Enter"     | "↩"            | "return ret cr ⏎"
+  enter            | "Enter"     | "↩"            | "return ret cr ⏎ ↵"
   escape           | "Esc"       | "⎋"            | "escape"
   tab              | "Tab"       | "⇥"            | ""
   space            | "Space"     | "Space"        | "spc spacebar ␣"
@@ -81,7 +81,7 @@ table mac_glyph(glyph: Str) -> Modifier? {
 
 table symbol_word(lower_case: Str) -> Char? {
   "plus"              => '+'
-  "minus"             => '-'
+  "minus" or "−"      => '-'  // That's U+2212, which is only a key, and never a separator.
   "equal" or "equals" => '='
   "comma"             => ','
   "period"            => '.'
