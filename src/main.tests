@@ -560,6 +560,33 @@ test "↵ is Enter and − is Minus, even if a key types them" with scenarios {
   })
 }
 
+test "Ctrl+C holds no Shift on a Hebrew layout, though é does on a Swiss one" with scenarios {
+  text = """
+    Copy = Ctrl+C
+    Inspect = Ctrl+Shift+C
+    Cancel = Ctrl+[KeyC]
+    Edit = Ctrl+é
+    """
+  with_keymap(text, () => {
+    write_file("keys", "KeyC ב C\nSemicolon ö é\n")
+    expect run_command("app --layout keys --platform windows") == CommandResult {
+      exit_code: 1,
+      stdout: """
+        Action   Screens  Windows
+        Copy     global   Ctrl+ב
+        Inspect  global   Ctrl+Shift+ב
+        Cancel   global   Ctrl+ב
+        Edit     global   Ctrl+Shift+Ö
+
+        app:1: "Copy" (Ctrl+C) clashes with "Cancel" (Ctrl+[KeyC]) at line 3
+            on every screen: Ctrl+ב on Windows
+        1 problem: 1 clashing, 0 hiding, 0 unreachable.
+
+        """,
+    }
+  })
+}
+
 test "I and İ mean the i key, on a Turkish layout or any other" with scenarios {
   rows = each("Dotless ı I\nDotted i İ", "Dotted i I")
   with_keymap("Italic = {each("I", "İ")}\nInfo = [Dotted]", () => {
