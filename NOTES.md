@@ -5,7 +5,7 @@
 
 ## Rules that must always hold
 1. The order in which I write the modifiers never changes what a shortcut is.
-2. A shortcut becomes the keys that really type it on my layout, and I'm told if there are none.
+2. A shortcut becomes the keys that really type it on my layout, and I'm told if there are none. The one exception is rule 17.
 3. I'm told of every two bindings that have the same keys, and of every binding that is the start of a longer one, if their screens can be active together.
 4. I'm never told of a conflict between screens that can't be active together, or between keys that differ.
 5. Pressing what a menu label says gives the keys of its binding.
@@ -20,6 +20,7 @@
 14. Two bindings with the same keys on a platform have the same label there, however they were spelled.
 15. If I join two shortcuts with ` / ` or ` | `, that line is reported with its number.
 16. Adding `Numpad` rows, anywhere in my layout, never changes the keys of a shortcut that had keys without any such rows.
+17. If a letter from A to Z is a capital in the Shift column of the key that's chosen for it, its press holds Shift only if I wrote Shift.
 
 ## Other rules
 - A capital letter doesn't mean Shift. `Ctrl+K` and `Ctrl+k` are the same, and so are `G` and `g`.

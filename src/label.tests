@@ -133,6 +133,7 @@ const awkward_symbols: List<Text> = [
   "none",
   "c",
   "S",
+  "C",
   "f",
   "1",
   "+",

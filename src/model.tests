@@ -7,13 +7,13 @@ pub table Platform | title: Str {
   linux            | "Linux"
 }
 
-const full_rows = "KeyK k K\nKeyC c C\nKeyQ q Q @ ¿\nSlash / ?\nSigns − ↵\nMinus - _\n"
+const full_rows = "KeyK k K\nKeyC c C\nKeyQ q Q @ ¿\nSlash / ?\nSigns − ↵\nMinus - _\nKeyV ה V\n"
 
 // The number pad only repeats other keys' symbols, so it changes no answer.
 pub table Keyboard | rows: Str {
   full             | full_rows
   padded           | "NumpadDivide / ¿\nnumpad0 ? k\n" + full_rows + "NUMPAD_AT @\n"
-  small            | "KeyK k K\nKeyQ q Q\nSlash / ?\nMinus - _\n"
+  small            | "KeyK k K\nKeyQ q Q\nSlash / ?\nMinus - _\nKeyV ה V\n"
 }
 
 // Spellings, and the labels of the keys that they mean, worked out by hand.
@@ -35,6 +35,9 @@ table Spelling | text: Str    | mac: Str | windows: Str       | linux: Str {
   enter_sign   | "↵"          | "↩"      | "Enter"            | "Enter"
   minus        | "Minus"      | "-"      | "-"                | "-"
   minus_sign   | "−"          | "-"      | "-"                | "-"
+  latin        | "V"          | "ה"      | "ה"                | "ה"
+  hebrew       | "ה"          | "ה"      | "ה"                | "ה"
+  shift_latin  | "S-v"        | "⇧ה"     | "Shift+ה"          | "Shift+ה"
 }
 
 // What --symbols makes of those labels. The Shift column of Q has a letter, so ¿ isn't here.

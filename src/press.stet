@@ -1,5 +1,5 @@
 // Turns what was written into the keys that a person presses, on one platform and one layout.
-import ./layout { Layout, Level, is_pad_key, is_same_kind }
+import ./layout { Layout, Level, Row, is_pad_key, is_same_kind }
 import ./shortcut { FixedKey, Modifier, Stroke, WrittenKey }
 
 pub table Platform | title: Str {
@@ -46,6 +46,16 @@ pub fn resolve(stroke: Stroke, platform: Platform, layout: Layout) -> Press {
 
   // Nobody is told to hold an AltGr that their keyboard doesn't have.
   claim if succeeds and result.held.alt_gr { platform == :linux and layout.uses_alt_gr() }
+
+  // Nobody holds Shift to copy: if a letter is a capital in its key's Shift column, Shift is only
+  // held if it was written.
+  claim if succeeds
+      and result.key is :row(row)
+      and stroke.key is :symbol(letter)
+      and layout.rows[row].symbols[1] == letter
+      and layout.rows[row].legends[1] is some('A'..='Z') {
+    result.held.shift == stroke.modifiers.has(:shift)
+  }
 
   // A symbol is only said to be missing if no key types it.
   claim if fails Obstacle.no_symbol(symbol) {
@@ -164,6 +174,11 @@ spec fn column_needs(column: Int, modifier: Modifier) -> Bool {
   (modifier is :shift and column is 1 | 3) or (modifier is :alt_gr and column is 2 | 3)
 }
 
+// A capital from A to Z in the Shift column counts as plain. Every other cell has its own column.
+spec fn counts_as(row: Row, column: Int) -> Int {
+  if column == 1 and row.legends[1] is some('A'..='Z') { 0 } else { column }
+}
+
 // A key is held if it was written or the column needs it, and not otherwise.
 spec fn holds_just(held: Held, written: [Modifier], column: Int, platform: Platform) -> Bool {
   every key: ModifierKey {
@@ -203,7 +218,7 @@ spec fn is_press_for(press: Press, stroke: Stroke, platform: Platform, layout: L
       and holds_just(press.held, stroke.modifiers, 0, platform)
     :symbol(symbol) => press.key is :row(row) and any column in 0..4 {
       is_chosen(layout, row, column, symbol)
-        and holds_just(press.held, stroke.modifiers, column, platform)
+        and holds_just(press.held, stroke.modifiers, counts_as(layout.rows[row], column), platform)
     }
   }
 }

@@ -30,6 +30,29 @@ test "a capital letter doesn't mean Shift" {
   expect same_on("G", "Shift+g", samples.us()) == []
 }
 
+test "a capital from A to Z in the Shift column brings no Shift" {
+  capital = Char(u8(each(65..=90)))
+  keyboard = layout.parse("Own {each("ב", "/", "none")} {capital}\nNumpad0 {capital}")
+  for letter in [capital, capital.lower_ascii()] {
+    expect same_on("Ctrl+{letter}", "Ctrl+[Own]", keyboard) == everywhere
+    expect same_on("Ctrl+Shift+{letter}", "Ctrl+Shift+[Own]", keyboard) == everywhere
+  }
+}
+
+test "every other cell brings its column's modifiers" {
+  cell = each("c", "é", "É", "İ", "Ж", "@", "[")
+  expect same_on(cell, "Shift+[Own]", layout.parse("Own ב {cell}")) == everywhere
+
+  keyboard = layout.parse("Own ב X C V")
+  expect same_on("C", "AltGr+[Own]", keyboard) == everywhere
+  expect same_on("V", "AltGr+Shift+[Own]", keyboard) == everywhere
+}
+
+test "a capital in the Shift column doesn't change which key is chosen" {
+  expect same_on("C", "[Plain]", layout.parse("Hebrew ב C\nPlain c")) == everywhere
+  expect same_on("C", "Shift+[Small]", layout.parse("Small ג c\nHebrew ב C")) == everywhere
+}
+
 test "AltGr is Option on a Mac, Ctrl+Alt on Windows, and itself on Linux" {
   expect same_on("@", "AltGr+Q", samples.german()) == everywhere
   expect same_on("@", "Alt+Q", samples.german()) == [:mac]
