@@ -133,7 +133,7 @@ The rules have limits:
 | A named key | `Enter`, `Esc`, `Tab`, `Space`, `Backspace`, `Delete`, `Insert`, `Home`, `End`, `PageUp`, `PageDown`, `Left`, `Right`, `Up`, `Down`, `F1` to `F24`, and aliases such as `RET`, `PgUp`, `<f5>` or `⌫` |
 | A key by its position | Its name in the layout, in brackets, such as `[KeyZ]` |
 
-Modifiers come before the key in any order, joined by `+` or `-`. Only the one-letter modifiers are case-sensitive. The presses of a sequence are separated by a space, or a comma and a space. A symbol brings the Shift or AltGr that it needs, so on a US layout `Mod+?` and `Mod+Shift+/` are the same.
+Modifiers come before the key in any order, joined by `+` or `-`. Only the one-letter modifiers are case-sensitive. The presses of a sequence are separated by a space, or a comma and a space. A symbol brings the Shift or AltGr that it needs, so on a US layout `Mod+?` and `Mod+Shift+/` are the same. The exception is a capital from A to Z in a layout's Shift column (see [The layout](#the-layout)).
 
 As a key, `↵` is another spelling of `Enter`, and `−` (U+2212) of `Minus`. As with `↑`, that holds even on a layout with a key that types one, so bind such a key by its position. `−` never joins a modifier to its key. Labels keep `↩` and `-`.
 
@@ -158,6 +158,8 @@ Backquote  none  °
 If two keys type a symbol, only the easiest is checked: plain, then Shift, then AltGr, then both, and among equals the earliest row. The other can be bound by its position. So on a US layout with an extra `<` key, `Ctrl+<` means that key, and doesn't clash with `Ctrl+Shift+[Comma]`.
 
 The number pad comes last. A row whose name starts with `Numpad`, in any case, is only chosen for a symbol if no other kind of row has that symbol in any column. Among such rows too, the easiest is chosen. So with the rows `Equal = +` and `NumpadAdd +`, `Mod+Plus` is `Mod+Shift+=`. The pad's key is bound and labeled by its position, as `Mod+[NumpadAdd]`.
+
+A Hebrew layout has rows such as `KeyC ב C`, but nobody holds Shift to copy. So if the cell that's chosen for a letter is a capital from A to Z in the Shift column, the shortcut gets that key with no added Shift, and `Ctrl+C` is Ctrl+ב. Every other cell brings its modifiers, such as the `é` of the Swiss row `Semicolon ö é`.
 
 ## Labels
 
@@ -189,7 +191,7 @@ Proved, for every input:
 - **Screens.** Two screens can be active together exactly if they're the same, one is `global`, or a `together:` line anywhere in the file names both. A binding has the screens of the last heading above it, or `global` if there's none. Only a heading changes which screens and platforms the next bindings get.
 - **`overrides:` lines.** A binding has the list of the last `overrides:` line above it, unless a heading comes between them. In a keymap that's accepted, no global binding has a list, no list has one of its binding's own screens, and each screen in a list can be active with one of the binding's.
 - **Modifiers.** Reordering or repeating the modifiers of a press doesn't change its keys, or the reason that it has none.
-- **Keys.** On each platform that it's meant for, a binding gets the keys of its own presses, in order. A symbol gets the easiest key that types it, and one on the number pad only if no other key does. A press holds just the modifiers that were written and those that its symbol needs, with the meanings given under [Shortcuts](#shortcuts). A binding has no keys exactly if the keyboard lacks one that it needs, and the reason for that is true.
+- **Keys.** On each platform that it's meant for, a binding gets the keys of its own presses, in order. A symbol gets the easiest key that types it, and one on the number pad only if no other key does. A press holds just the modifiers that were written and those that its symbol needs, with the meanings given under [Shortcuts](#shortcuts). But a letter that's a capital from A to Z in its key's Shift column holds Shift only if that was written. A binding has no keys exactly if the keyboard lacks one that it needs, and the reason for that is true.
 - **The number pad.** If a press has keys on a layout with no `Numpad` rows, it has the same keys after any such rows are added, anywhere.
 - **Conflicts.** On a platform, two bindings conflict exactly if their screens can be active together, and their keys are the same or one's are the start of the other's.
 - **Examples.** Both bindings are live on the screens that are chosen as a conflict's example. If they meet on a pair of screens in which neither lists the other's, the example is such a pair.

@@ -34,7 +34,7 @@ pub fn resolve_all(strokes: [Stroke], platform: Platform, layout: Layout) -> Lis
 }
 
 pub fn resolve(stroke: Stroke, platform: Platform, layout: Layout) -> Press {
-  // It gets the key that was meant, and for a symbol, the Shift and AltGr that the key needs.
+  // It gets the key that was meant, and for a symbol, the Shift and AltGr that its cell brings.
   claim if succeeds { is_press_for(result, stroke, platform, layout) }
 
   // It's refused exactly if the keyboard lacks something, and the reason that's given is true.
@@ -117,7 +117,11 @@ fn locate(key: WrittenKey, platform: Platform, layout: Layout) -> (PhysicalKey, 
     :position(name) => (:row(layout.find_name(name) else fail Obstacle.no_position(name)), :plain)
     :symbol(symbol) => {
       place = layout.find_symbol(symbol) else fail Obstacle.no_symbol(symbol)
-      (:row(place.row), place.level)
+
+      // A Hebrew layout types C with Shift, but nobody holds Shift to copy.
+      is_shifted_capital =
+        place.level == :shift and layout.rows[place.row].legends[1] is some('A'..='Z')
+      (:row(place.row), if is_shifted_capital { :plain } else { place.level })
     }
   }
 }
