@@ -1,7 +1,7 @@
 # Notes
 
 ## Open questions
-- Should `--symbols` show a Shift symbol that would mean other keys? On a US layout with an extra `<` key, `Ctrl+<` is that key, so as a label for `Ctrl+Shift+[Comma]` it would break rule 5. For now rule 5 wins, and the label stays `Ctrl+Shift+,`.
+- Should rule 16 also cover adding `Numpad` rows to a layout that already has some? It can't while the easiest of the pad's keys is chosen: with `NumpadA x +`, adding `NumpadAdd +` moves `Plus` to the new key. For now the easiest wins, and the rule compares with a layout that has no pad.
 
 ## Rules that must always hold
 1. The order in which I write the modifiers never changes what a shortcut is.
@@ -21,6 +21,7 @@
 15. If I join two shortcuts with ` / ` or ` | `, that line is reported with its number.
 16. Adding `Numpad` rows, anywhere in my layout, never changes the keys of a shortcut that had keys without any such rows.
 17. If a letter from A to Z is a capital in the Shift column of the key that's chosen for it, its press holds Shift only if I wrote Shift.
+18. `--symbols` never shows a symbol that would mean other keys.
 
 ## Other rules
 - A capital letter doesn't mean Shift. `Ctrl+K` and `Ctrl+k` are the same, and so are `G` and `g`.
@@ -32,8 +33,11 @@
 - Two bindings with the same name and the same keys clash, since two screens can each have a "Close" that does something different.
 - A keymap with no bindings has no problems, and the exit code is 0.
 - A Shift or AltGr that's both written and needed by the symbol counts once. So `Shift+/` is the same as `/` on a German layout, and on Windows so are `Ctrl+@` and `@`.
+- Two modifiers that mean the same key count once, with no warning. So on Windows, `Mod+Ctrl+F` is Ctrl+F.
+- `A-`, `C-`, `M-` and `S-` are modifiers even after a modifier's word. So `Ctrl+A-Z` is Ctrl+Alt+Z, and `Ctrl-C-V` is Ctrl+V.
+- `⌤` is an ordinary symbol, and not Enter.
 - `DEL` in capitals is refused, with or without brackets, since it's Backspace in Emacs and Delete elsewhere. `Del` is Delete.
-- The `+` or `-` after a modifier's word or glyph may have blanks around it, as in `⌘ + K`. A blank that's only after it ends the press, so `Ctrl+ K` is missing a key, and `⌘+ K` is ⌘ with Plus, and then K.
+- The `+` or `-` after a modifier's word or glyph may have blanks around it, as in `⌘ + K`. A blank that's only after it ends the press, so `Ctrl+ K` is missing a key, and `⌘+ K` is ⌘ with Plus, and then K. A comma after it is the key, so `⌘-, K` starts with ⌘ and Comma.
 - A comma after the press before it doesn't excuse a sign between two presses, so `K, / S` is a mistake. A shortcut with several mistakes gets the message of the leftmost.
 - A Mac has no Insert key. On Linux, a layout with no AltGr symbols has no AltGr key.
 - Without `--symbols`, a label names the keys to press, so `Mod+?` is `Ctrl+Shift+/`. A key that types nothing by itself, or whose symbol would mean another key, is labeled by position. A letter is shown as a capital unless that could be taken for another key, as with Turkish `i` and `ı`.
@@ -48,6 +52,9 @@
 - A `screens:` line with a mistake declares nothing, so the lines that need its screens are reported too. Likewise a `together:` line with a mistake puts nothing together, so an `overrides:` line that needs it is reported too.
 - Any line that starts with `[` and is reported counts as a heading with a mistake. Up to the next heading, an `overrides:` line isn't checked against it.
 - A file that isn't UTF-8 is refused with the number of each line that isn't, and its other mistakes aren't looked for.
+- A comment is a line that starts with `#`, after any blanks, so `#general = Mod+1` is skipped. `// Old = a` is a binding, and so is `# Old = a` after a byte-order mark in the middle of a file.
+- Any run of blanks separates a layout's cells, so two tabs don't leave a column empty.
+- In a problem or an override, a tab or a right-to-left mark that's quoted from the keymap is printed as `�`.
 - A line in either file ends with LF, CR LF or a CR by itself. Unicode's other line separators don't end one.
 - The names of keys and platforms in the files aren't case-sensitive.
 - A screen's name is printed with one space between its words, in the table, in problems and in mistakes. A no-break space is part of a word.

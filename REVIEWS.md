@@ -1,5 +1,7 @@
 # Reviews
 
+The owner has answered questions 1 to 14 below. Questions 1, 2, 4, 7 and 9 led to changes, and the rest stay as the program answered them. README.md and NOTES.md have the rules.
+
 ## 2027-01-07, at 12d7993
 
 **No bug found.**
