@@ -1,22 +1,153 @@
-// These tests run the real main on a simulated machine.
+// Runs the real main on a simulated machine. The helpers come first, and then the tests of the
+// command's options and files. src/end_to_end has the other subjects, one to a file.
 import server/scenarios { CommandResult, run_command, write_file }
 import ./model
 
-const layout_table = """
-  KeyK k K
+// Part of a US layout, with @ on AltGr+Q as a German one has it.
+const usual_layout = """
   KeyC c C
   KeyE e E
+  KeyK k K
   KeyN n N
   KeyQ q Q @
   KeyS s S
   KeyX x X
+  Digit1 1 !
   Digit3 3 #
+  Digit8 8 *
+  Minus - _
   Equal = +
+  BracketLeft [ \{
+  Comma , <
   Slash / ?
   """
 
+fn with_files(files: [(Str, [u8])], scene: fn()) {
+  scenarios.run(main, autostart: false, files: files, scene)
+}
+
+// Runs the command once, on a machine that has just these files.
+fn run(arguments: Str, files: [(Str, [u8])] = []) -> CommandResult {
+  var result = CommandResult {}
+  with_files(files, () => { result = run_command(arguments) })
+  result
+}
+
+// Audits a keymap, in a file named app, on a layout in a file named keys.
+pub fn answer(keymap: [u8], options: Str = "", layout: [u8] = usual_layout) -> CommandResult {
+  run("app --layout keys {options}", [("app", keymap), ("keys", layout)])
+}
+
+// These are the three kinds of answer. Each takes all that's printed, without the last line break.
+pub fn no_problems(printed: Str) -> CommandResult { CommandResult { stdout: "{printed}\n" } }
+
+pub fn problems(printed: Str) -> CommandResult {
+  CommandResult { exit_code: 1, stdout: "{printed}\n" }
+}
+
+pub fn mistakes(lines: [Text]) -> CommandResult {
+  CommandResult { exit_code: 2, stderr: "{lines.join("\n")}\n" }
+}
+
+test "platforms can be chosen" with scenarios {
+  expect answer("Mention = @", "-p linux -p mac -p mac") == no_problems("""
+    Action   Screens  Mac  Linux
+    Mention  global   ⌥Q   AltGr+Q
+
+    No problems found.
+    """)
+  expect answer("Mention = @", "-p amiga").exit_code == 2
+}
+
+test "a problem on a platform that wasn't chosen doesn't count" with scenarios {
+  keymap = "Copy = Mod+C\nCancel = Ctrl+C"
+  expect answer(keymap, "-p mac").exit_code == 0
+  expect answer(keymap, "-p linux").exit_code == 1
+}
+
+test "a second layout is refused, however it's given" with scenarios {
+  spellings = ["--layout ", "--layout=", "-l ", "-l"]
+  options = "{each(spellings)}keys {each(spellings)}{each("us", "keys")}"
+  expect run("app {options}", [
+    ("app", "Comment = Mod+/\nList = Mod+Shift+7\n"),
+    ("keys", "Digit7 7 /\n"),
+    ("us", "Digit7 7 &\nSlash / ?\n"),
+  ]) == mistakes(["shortcuts: --layout was given twice (see --help)"])
+}
+
+test "the other options can be repeated" with scenarios {
+  expect answer("Help = ?", "--symbols -p mac --symbols -p mac") == no_problems("""
+    Action  Screens  Mac
+    Help    global   ?
+
+    No problems found.
+    """)
+}
+
+test "an option can come before the keymap" with scenarios {
+  expect run("--symbols app -l keys", [("app", "Help = ?"), ("keys", usual_layout)])
+    == answer("Help = ?", "--symbols")
+}
+
+test "--symbols is in the help, and takes no value" with scenarios {
+  expect run("--help").stdout.contains("--symbols  ")
+  expect answer("Help = ?", "--symbols=yes").exit_code == 2
+}
+
+test "a file that's missing or isn't text is refused" with scenarios {
+  expect run("app -l lost", [("app", "")])
+    == mistakes([`shortcuts: "lost": no such file or folder`])
+  expect answer([0xff, 0xfe]).exit_code == 2
+  expect run("app", [("app", "")]).exit_code == 2
+}
+
+test "the mistakes in both files are reported, and nothing is audited" with scenarios {
+  expect answer("Fine = K\nSave =\n[edtor]", layout: "KeyK k\nKeyK K") == mistakes([
+    "app:2: the shortcut is missing a key",
+    `app:3: "edtor" isn't in a "screens:" line above`,
+    "keys:2: KeyK already has a row",
+  ])
+}
+
+test "a line that isn't UTF-8 is reported with its number" with scenarios {
+  expect answer(concat(["Save = K\n", [0xd6], "ffnen = Q\n"]))
+    == mistakes(["app:2: the line isn't UTF-8 text"])
+}
+
+type Encoded = empty | utf8 | latin1 | cut_short
+
+test "just the lines that aren't UTF-8 are reported, in either file" (lines: List<Encoded>)
+    with scenarios {
+  file = each("app", "keys")
+  ending = each("\n", "\r\n", "\r")
+  var contents = concat(["\u{feff}#", [0xff]]), wrong: List<Int> = [1]
+  for at, line in lines {
+    contents.extend(ending)
+    match line {
+      :empty => {}
+      :utf8 => contents.extend("# é \u{fffd}")
+      :latin1 => contents.extend([0xe9, ' ', 0xe9])
+      :cut_short => contents.extend([0xe2, 0x8c])
+    }
+
+    if line is :latin1 | :cut_short { wrong.push(at + 2) }
+  }
+
+  result = if file == "app" { answer(contents) } else { answer("", layout: contents) }
+  expect result == mistakes(wrong.map(number => "{file}:{number}: the line isn't UTF-8 text"))
+}
+
+test "a closed pipe ends the command quietly, and not with 0" with scenarios {
+  with_files([("app", "Save = K"), ("keys", usual_layout)], () => {
+    command = scenarios.start_command("app -l keys", has_piped_output: true)
+    command.close_output()
+    expect command.wait_for_exit(5s) == 141
+    expect command.stderr() == ""
+  })
+}
+
 fn with_keymap(text: Str, scene: fn()) {
-  scenarios.run(main, autostart: false, files: [("app", text), ("keys", layout_table)], scene)
+  with_files([("app", text), ("keys", usual_layout)], scene)
 }
 
 test "each binding gets a label for each platform" with scenarios {
@@ -34,50 +165,6 @@ test "each binding gets a label for each platform" with scenarios {
         Comment  editor, find  n/a  Ctrl+K Ctrl+C  Ctrl+K Ctrl+C
 
         No problems found.
-
-        """,
-    }
-  })
-}
-
-test "platforms can be chosen" with scenarios {
-  with_keymap("Mention = @", () => {
-    expect run_command("app -l keys -p linux -p mac -p mac").stdout
-      .starts_with("Action   Screens  Mac  Linux\nMention  global   ⌥Q   AltGr+Q\n")
-    expect run_command("app -l keys -p amiga").exit_code == 2
-  })
-}
-
-test "a second layout is refused, however it's given" with scenarios {
-  spellings = ["--layout ", "--layout=", "-l ", "-l"]
-  options = "{each(spellings)}keys {each(spellings)}{each("us", "keys")}"
-  with_keymap("Comment = Mod+/\nList = Mod+Shift+7\n", () => {
-    write_file("keys", "Digit7 7 /\n")
-    write_file("us", "Digit7 7 &\nSlash / ?\n")
-    expect run_command("app {options}") == CommandResult {
-      exit_code: 2,
-      stderr: "shortcuts: --layout was given twice (see --help)\n",
-    }
-  })
-}
-
-test "the other options can be repeated" with scenarios {
-  with_keymap("Help = ?", () => {
-    expect run_command("app -l keys --symbols -p mac --symbols -p mac") == CommandResult {
-      stdout: "Action  Screens  Mac\nHelp    global   ?\n\nNo problems found.\n",
-    }
-  })
-}
-
-test "the mistakes in both files are reported, and nothing is audited" with scenarios {
-  with_keymap("Fine = K\nSave =\n[edtor]", () => {
-    write_file("bad", "KeyK k\nKeyK K")
-    expect run_command("app -l bad") == CommandResult {
-      exit_code: 2,
-      stderr: """
-        app:2: the shortcut is missing a key
-        app:3: "edtor" isn't in a "screens:" line above
-        bad:2: KeyK already has a row
 
         """,
     }
@@ -310,58 +397,6 @@ test "a heading can't override one of its own screens" with scenarios {
   expect_mistakes(text, [`6: "editor" is one of this heading's own screens`])
 }
 
-test "a file that's missing or isn't text is refused" with scenarios {
-  with_keymap("", () => {
-    expect run_command("app -l lost")
-      == CommandResult { exit_code: 2, stderr: "shortcuts: \"lost\": no such file or folder\n" }
-    write_file("binary", [0xff, 0xfe])
-    expect run_command("binary -l keys").exit_code == 2
-    expect run_command("app").exit_code == 2
-  })
-}
-
-test "a line that isn't UTF-8 is reported with its number" with scenarios {
-  with_keymap("", () => {
-    write_file("app", concat(["Save = K\n", [0xd6], "ffnen = Q\n"]))
-    expect run_command("app -l keys")
-      == CommandResult { exit_code: 2, stderr: "app:2: the line isn't UTF-8 text\n" }
-  })
-}
-
-type Encoded = empty | utf8 | latin1 | cut_short
-
-test "just the lines that aren't UTF-8 are reported, in either file" (lines: List<Encoded>)
-    with scenarios {
-  file = each("app", "keys")
-  ending = each("\n", "\r\n", "\r")
-  var contents = concat(["\u{feff}#", [0xff]]), stderr = "{file}:1: the line isn't UTF-8 text\n"
-  for at, line in lines {
-    contents.extend(ending)
-    match line {
-      :empty => {}
-      :utf8 => contents.extend("# é \u{fffd}")
-      :latin1 => contents.extend([0xe9, ' ', 0xe9])
-      :cut_short => contents.extend([0xe2, 0x8c])
-    }
-
-    if line is :latin1 | :cut_short { stderr.add("{file}:{at + 2}: the line isn't UTF-8 text\n") }
-  }
-
-  with_keymap("", () => {
-    write_file(file, contents)
-    expect run_command("app -l keys") == CommandResult { exit_code: 2, stderr }
-  })
-}
-
-test "a closed pipe ends the command quietly, and not with 0" with scenarios {
-  with_keymap("Save = K", () => {
-    command = scenarios.start_command("app -l keys", has_piped_output: true)
-    command.close_output()
-    expect command.wait_for_exit(5s) == 141
-    expect command.stderr() == ""
-  })
-}
-
 // Checks all that's printed after the table of labels.
 fn expect_problems(keymap_text: Str, expected: Str) {
   with_keymap(keymap_text, () => {
@@ -457,13 +492,6 @@ test "a binding for several platforms gets each one's own keys" with scenarios {
   with_keymap("[global] on {each("mac, windows", "windows, mac")}\nCopy = Mod+C", () => {
     expect run_command("app -l keys").stdout
       .starts_with("Action  Screens  Mac  Windows  Linux\nCopy    global   ⌘C   Ctrl+C   n/a\n")
-  })
-}
-
-test "a problem on a platform that wasn't chosen doesn't count" with scenarios {
-  with_keymap("Copy = Mod+C\nCancel = Ctrl+C", () => {
-    expect run_command("app -l keys -p mac").exit_code == 0
-    expect run_command("app -l keys -p linux").exit_code == 1
   })
 }
 
@@ -971,18 +999,6 @@ test "control characters in an override don't reach the terminal" with scenarios
   })
 }
 
-const us_rows = """
-  Digit1 1 !
-  Digit8 8 *
-  Minus - _
-  Equal = +
-  BracketLeft [ \{
-  KeyK k K
-  KeyS s S
-  Comma , <
-  Slash / ?
-  """
-
 test "--symbols labels a press with its shifted symbol, however it was spelled" with scenarios {
   text = """
     screens: a, b, c
@@ -997,7 +1013,6 @@ test "--symbols labels a press with its shifted symbol, however it was spelled" 
     Fold = Ctrl+Alt+Shift+[
     """
   with_keymap(text, () => {
-    write_file("keys", us_rows)
     expect run_command("app --layout keys --symbols") == CommandResult {
       stdout: """
         Action   Screens  Mac  Windows     Linux
@@ -1040,7 +1055,6 @@ test "--symbols keeps Shift for letters and named keys, in each press of a seque
     Sort = Mod+K Mod+! Shift+S _
     """
   with_keymap(text, () => {
-    write_file("keys", us_rows)
     expect run_command("app --layout keys --symbols") == CommandResult {
       stdout: """
         Action       Screens  Mac         Windows                  Linux
@@ -1077,7 +1091,7 @@ test "--symbols shows the digits of a French layout" with scenarios {
     """
   with_keymap(text, () => {
     write_file("keys", rows)
-    expect run_command("--symbols app --layout keys --platform windows") == CommandResult {
+    expect run_command("app --layout keys --platform windows --symbols") == CommandResult {
       stdout: """
         Action   Screens  Windows
         Tab 1    global   Ctrl+1
@@ -1140,7 +1154,6 @@ test "--symbols applies to overrides and problems, but not to what was written" 
     Negate = Mod+Shift+1
     """
   with_keymap(text, () => {
-    write_file("keys", us_rows)
     expect run_command("app --layout keys --symbols") == CommandResult {
       exit_code: 1,
       stdout: """
@@ -1188,13 +1201,6 @@ test "platforms are named together if --symbols gives them the same label" with 
       .contains("on every screen: ⇧/ on Mac; Shift+/ on Windows and Linux\n")
     expect run_command("app -l keys --symbols").stdout
       .contains("on every screen: ? on Mac, Windows and Linux\n")
-  })
-}
-
-test "--symbols is in the help, and takes no value" with scenarios {
-  with_keymap("Help = ?", () => {
-    expect run_command("--help").stdout.contains("--symbols  ")
-    expect run_command("app -l keys --symbols=yes").exit_code == 2
   })
 }
 
