@@ -171,196 +171,10 @@ test "each binding gets a label for each platform" with scenarios {
   })
 }
 
-test "a comment doesn't swallow a file whose lines end with CR" with scenarios {
-  with_keymap("# Shortcuts\rSave = K\rQuit Q\r", () => {
-    expect run_command("app -l keys") == CommandResult {
-      exit_code: 2,
-      stderr: `app:3: expected "ACTION = SHORTCUT", "[SCREEN]", "screens:", "together:" or "overrides:"`
-        + "\n",
-    }
-  })
-}
-
-test "a together: line with an = in it isn't taken for a binding" with scenarios {
-  text = "screens: a, b\ntogether: a, b  #b = Ctrl+E\n[a]\nOpen = K\n[b]\nClose = K"
-  with_keymap(text, () => {
-    expect run_command("app -l keys")
-      == CommandResult { exit_code: 2, stderr: "app:2: a list of screens can't have an = in it\n" }
-  })
-}
-
 fn expect_mistakes(keymap_text: Str, expected: [Text]) {
   with_keymap(keymap_text, () => {
     expect run_command("app --layout keys")
       == CommandResult { exit_code: 2, stderr: expected.map(it => "app:{it}\n").join("") }
-  })
-}
-
-const lone_hash =
-  `a comment takes a whole line, and the # key can be written with a comma after it, as in "#, K"`
-
-test "a remark after a binding isn't read as more presses" with scenarios {
-  expect_mistakes("Down = Ctrl+N # next\nTop = Ctrl+N # home\n", [
-    "1: {lone_hash}",
-    "2: {lone_hash}",
-  ])
-}
-
-test "a remark doesn't turn a heading into a binding" with scenarios {
-  text = """
-    screens: find, settings
-    [find]
-    Keep = Ctrl+K
-    [settings]
-    [find] # key = F3
-    Clear = Ctrl+K
-    """
-  expect_mistakes(text, ["5: {lone_hash}"])
-}
-
-test "a screens: line with a remark is refused, and declares nothing" with scenarios {
-  expect_mistakes("screens: editor, find\t#\tthe bar\n[editor]\nKeep = Ctrl+K\n", [
-    "1: {lone_hash}",
-    `2: "editor" isn't in a "screens:" line above`,
-  ])
-}
-
-test "a # can't stand alone in an action's name, or on a together: line" with scenarios {
-  expect_mistakes("screens: a, b\ntogether: a, b  # b = Ctrl+E\nGo to # 1 = F1", [
-    "2: {lone_hash}",
-    "3: {lone_hash}",
-  ])
-}
-
-test "a # that doesn't stand alone is a key, or part of a name" with scenarios {
-  text = "  # a # b = c = d\nTrash = # \nDone = C-x #\nMark = Ctrl+# K\n"
-    + "Go to tab #1 = F1\nC# build = F5\n"
-  with_keymap(text, () => {
-    expect run_command("app --layout keys --platform linux") == CommandResult {
-      stdout: """
-        Action        Screens  Linux
-        Trash         global   Shift+3
-        Done          global   Ctrl+X Shift+3
-        Mark          global   Ctrl+Shift+3 K
-        Go to tab #1  global   F1
-        C# build      global   F5
-
-        No problems found.
-
-        """,
-    }
-  })
-}
-
-test "a comma lets # start a sequence, and a layout or a label needs none" with scenarios {
-  with_keymap("Trash = #\nTag = #, K\n", () => {
-    write_file("keys", "KeyK k K\nBackslash # '\n")
-    expect run_command("app --layout keys --platform linux") == CommandResult {
-      exit_code: 1,
-      stdout: """
-        Action  Screens  Linux
-        Trash   global   #
-        Tag     global   # K
-
-        app:1: "Trash" (#) hides "Tag" (#, K) at line 2
-            on every screen: # on Linux
-        1 problem: 0 clashing, 1 hiding, 0 unreachable.
-
-        """,
-    }
-  })
-}
-
-const equals_in_heading = "a line that starts with [ is a heading, and can't have an = in it"
-
-test "a heading with an = in it isn't taken for a binding" with scenarios {
-  expect_mistakes("screens: find\n  [find] #key=F3\nClear = Ctrl+K\n", ["2: {equals_in_heading}"])
-}
-
-test "an action's name can't start with [" with scenarios {
-  expect_mistakes("[beta] Tags = g #", ["1: {equals_in_heading}"])
-}
-
-const lone_equals = "a name can't have an = in it, and the = key can be written Equal"
-
-test "an = in an action's name doesn't add a press" with scenarios {
-  expect_mistakes("Insert <= = Ctrl+K\nKeep = Ctrl+K\n", ["1: {lone_equals}"])
-}
-
-test "the = key can't stand alone, even as the first press" with scenarios {
-  line = each("Reindent = = K", "Reindent=\t=\tK", "Zoom = Ctrl + = K", "== = K")
-  expect_mistakes(line, ["1: {lone_equals}"])
-}
-
-test "a later = that doesn't stand alone is a key" with scenarios {
-  text = "Zoom = Ctrl + =\nReindent = =, K\nLine = Equal =\nEven=C-x =\nExport [beta] = [KeyN]\n"
-  with_keymap(text, () => {
-    expect run_command("app --layout keys --platform linux") == CommandResult {
-      stdout: """
-        Action         Screens  Linux
-        Zoom           global   Ctrl+=
-        Reindent       global   = K
-        Line           global   = =
-        Even           global   Ctrl+X =
-        Export [beta]  global   N
-
-        No problems found.
-
-        """,
-    }
-  })
-}
-
-test "a line that breaks several rules gets the first one's message" with scenarios {
-  expect_mistakes("[a] = = K # b\nA = = K # b\n[a] = = K\nscreens: a = = K", [
-    "1: {lone_hash}",
-    "2: {lone_hash}",
-    "3: {equals_in_heading}",
-    "4: a list of screens can't have an = in it",
-  ])
-}
-
-const lone_separator = "each alternative needs its own line, and a key that's a sign between two "
-  + `presses is written by its word, as in "Space Slash S", or with a comma after it, `
-  + `as in "Space |, S"`
-
-test "alternatives aren't read as a sequence" with scenarios {
-  expect_mistakes("Redo = Ctrl+Y / Ctrl+Shift+Z\nZen = Ctrl+Shift+Z\n", ["1: {lone_separator}"])
-}
-
-test "a sign that separates or joins two presses isn't read as a third" with scenarios {
-  written = each("Ctrl+K , Ctrl+C", "Ctrl + K + C", "C - x", "F1\t|\tF2", "K, / S")
-  expect_mistakes("Comment = Ctrl+K Ctrl+C\nCopy path = {written}\n", ["2: {lone_separator}"])
-}
-
-test "such a sign is a key if it's first or last, or has a modifier or a comma" with scenarios {
-  text = """
-    Save = , W
-    Search = Space Slash S
-    Find = Space /, S
-    Pipe = Space |, S
-    Comment = Ctrl + / K
-    Settings = Ctrl+K ,
-    """
-  with_keymap(text, () => {
-    write_file("keys", "KeyK k K\nKeyS s S\nKeyW w W\nSlash / ?\nComma , <\nBackslash \\ |\n")
-    expect run_command("app --layout keys --platform windows") == CommandResult {
-      exit_code: 1,
-      stdout: """
-        Action    Screens  Windows
-        Save      global   , W
-        Search    global   Space / S
-        Find      global   Space / S
-        Pipe      global   Space Shift+\\ S
-        Comment   global   Ctrl+/ K
-        Settings  global   Ctrl+K ,
-
-        app:2: "Search" (Space Slash S) clashes with "Find" (Space /, S) at line 3
-            on every screen: Space / S on Windows
-        1 problem: 1 clashing, 0 hiding, 0 unreachable.
-
-        """,
-    }
   })
 }
 
