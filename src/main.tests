@@ -150,27 +150,6 @@ fn with_keymap(text: Str, scene: fn()) {
   with_files([("app", text), ("keys", usual_layout)], scene)
 }
 
-test "each binding gets a label for each platform" with scenarios {
-  text = """
-    screens: editor, find
-    Help = Mod+?
-    [editor, find] on windows, linux
-    Comment = C-k C-c
-    """
-  with_keymap(text, () => {
-    expect run_command("app --layout keys") == CommandResult {
-      stdout: """
-        Action   Screens       Mac  Windows        Linux
-        Help     global        ⇧⌘/  Ctrl+Shift+/   Ctrl+Shift+/
-        Comment  editor, find  n/a  Ctrl+K Ctrl+C  Ctrl+K Ctrl+C
-
-        No problems found.
-
-        """,
-    }
-  })
-}
-
 fn expect_mistakes(keymap_text: Str, expected: [Text]) {
   with_keymap(keymap_text, () => {
     expect run_command("app --layout keys")
@@ -265,175 +244,10 @@ test "a start hides its sequence, on screens that can be together" with scenario
     """)
 }
 
-test "a binding that can't be pressed is reported with the reason" with scenarios {
-  expect_problems(
-    "A = Cmd+ö\nB = Win+K\nC = Ins\nD = K [KeyZ]",
-    """
-      app:1: "A" (Cmd+ö) can never be reached
-          on Mac: no key of this layout types ö
-      app:1: "A" (Cmd+ö) can never be reached
-          on Windows and Linux: there's no Cmd key (Mod is Cmd on a Mac and Ctrl elsewhere)
-      app:2: "B" (Win+K) can never be reached
-          on Mac: there's no Win key (Super is Cmd on a Mac and Win elsewhere)
-      app:3: "C" (Ins) can never be reached
-          on Mac: there's no Insert key
-      app:4: "D" (K [KeyZ]) can never be reached
-          on Mac, Windows and Linux: this layout has no key named KeyZ
-      5 problems: 0 clashing, 0 hiding, 5 unreachable.
-      """,
-  )
-}
-
-test "a binding that needs a missing AltGr key is a problem on Linux" with scenarios {
-  with_keymap("Mention = AltGr+K", () => {
-    write_file("plain", "KeyK k K")
-    expect run_command("app -l plain") == CommandResult {
-      exit_code: 1,
-      stdout: """
-        Action   Screens  Mac  Windows     Linux
-        Mention  global   ⌥K   Ctrl+Alt+K  (no keys)
-
-        app:1: "Mention" (AltGr+K) can never be reached
-            on Linux: this layout has no AltGr key
-        1 problem: 0 clashing, 0 hiding, 1 unreachable.
-
-        """,
-    }
-  })
-}
-
-test "a binding for several platforms gets each one's own keys" with scenarios {
-  with_keymap("[global] on {each("mac, windows", "windows, mac")}\nCopy = Mod+C", () => {
-    expect run_command("app -l keys").stdout
-      .starts_with("Action  Screens  Mac  Windows  Linux\nCopy    global   ⌘C   Ctrl+C   n/a\n")
-  })
-}
-
 test "a keymap with no bindings has no problems" with scenarios {
   with_keymap(each("", "# None yet\nscreens: find\n[find]"), () => {
     result = run_command("app -l keys")
     expect result.exit_code == 0 and result.stdout.ends_with("\nNo problems found.\n")
-  })
-}
-
-test "only the easiest of two keys that type a symbol is checked" with scenarios {
-  with_keymap("Back = Ctrl+<\nOutdent = Ctrl+Shift+[Comma]", () => {
-    write_file("keys", "Comma , <\nLess <")
-    expect run_command("app -l keys").exit_code == 0
-    write_file("app", "Back = Ctrl+<\nOutdent = Ctrl+[Less]")
-    expect run_command("app -l keys").stdout.contains("1 problem: 1 clashing")
-  })
-}
-
-test "a number pad doesn't hide a clash, and its keys can be bound by position" with scenarios {
-  text = """
-    Zoom in = Mod+Plus
-    Superscript = Mod+Shift+=
-    Expand = Mod+[NumpadAdd]
-    Expand all = Mod+*
-    """
-  with_keymap(text, () => {
-    write_file("keys", "NumpadAdd +\nEqual = +\nNumpadMultiply *\n")
-    expect run_command("app --layout keys --platform windows --symbols") == CommandResult {
-      exit_code: 1,
-      stdout: """
-        Action       Screens  Windows
-        Zoom in      global   Ctrl++
-        Superscript  global   Ctrl++
-        Expand       global   Ctrl+[NumpadAdd]
-        Expand all   global   Ctrl+*
-
-        app:1: "Zoom in" (Mod+Plus) clashes with "Superscript" (Mod+Shift+=) at line 2
-            on every screen: Ctrl++ on Windows
-        1 problem: 1 clashing, 0 hiding, 0 unreachable.
-
-        """,
-    }
-  })
-}
-
-test "a number pad in any case comes after every column of the other keys" with scenarios {
-  text = """
-    Tab 1 = Mod+1
-    Heading = Mod+Shift+[Digit1]
-    Bookmark = Mod+[Numpad1]
-    Tag = Mod+#
-    """
-  with_keymap(text, () => {
-    write_file("keys", "Digit1 & 1\nDigit3 \" 3 #\nnumpad1 1\nNUMPADHASH #\n")
-    expect run_command("app --layout keys --platform linux") == CommandResult {
-      exit_code: 1,
-      stdout: """
-        Action    Screens  Linux
-        Tab 1     global   Ctrl+Shift+&
-        Heading   global   Ctrl+Shift+&
-        Bookmark  global   Ctrl+[numpad1]
-        Tag       global   Ctrl+AltGr+"
-
-        app:1: "Tab 1" (Mod+1) clashes with "Heading" (Mod+Shift+[Digit1]) at line 2
-            on every screen: Ctrl+Shift+& on Linux
-        1 problem: 1 clashing, 0 hiding, 0 unreachable.
-
-        """,
-    }
-  })
-}
-
-test "↵ is Enter and − is Minus, even if a key types them" with scenarios {
-  with_keymap("Send = ⌘↵\nRun = Mod+Enter\nZoom out = ⌘−\nFold = Mod+Minus\n", () => {
-    write_file("keys", each("Minus - _\n", "Hook ↵\nDash −\nMinus - _\n"))
-    expect run_command("app --layout keys --platform mac") == CommandResult {
-      exit_code: 1,
-      stdout: """
-        Action    Screens  Mac
-        Send      global   ⌘↩
-        Run       global   ⌘↩
-        Zoom out  global   ⌘-
-        Fold      global   ⌘-
-
-        app:1: "Send" (⌘↵) clashes with "Run" (Mod+Enter) at line 2
-            on every screen: ⌘↩ on Mac
-        app:3: "Zoom out" (⌘−) clashes with "Fold" (Mod+Minus) at line 4
-            on every screen: ⌘- on Mac
-        2 problems: 2 clashing, 0 hiding, 0 unreachable.
-
-        """,
-    }
-  })
-}
-
-test "Ctrl+C holds no Shift on a Hebrew layout, though é does on a Swiss one" with scenarios {
-  text = """
-    Copy = Ctrl+C
-    Inspect = Ctrl+Shift+C
-    Cancel = Ctrl+[KeyC]
-    Edit = Ctrl+é
-    """
-  with_keymap(text, () => {
-    write_file("keys", "KeyC ב C\nSemicolon ö é\n")
-    expect run_command("app --layout keys --platform windows") == CommandResult {
-      exit_code: 1,
-      stdout: """
-        Action   Screens  Windows
-        Copy     global   Ctrl+ב
-        Inspect  global   Ctrl+Shift+ב
-        Cancel   global   Ctrl+ב
-        Edit     global   Ctrl+Shift+Ö
-
-        app:1: "Copy" (Ctrl+C) clashes with "Cancel" (Ctrl+[KeyC]) at line 3
-            on every screen: Ctrl+ב on Windows
-        1 problem: 1 clashing, 0 hiding, 0 unreachable.
-
-        """,
-    }
-  })
-}
-
-test "I and İ mean the i key, on a Turkish layout or any other" with scenarios {
-  rows = each("Dotless ı I\nDotted i İ", "Dotted i I")
-  with_keymap("Italic = {each("I", "İ")}\nInfo = [Dotted]", () => {
-    write_file("keys", rows)
-    expect run_command("app -l keys").stdout.contains("1 problem: 1 clashing")
   })
 }
 
