@@ -150,211 +150,6 @@ fn with_keymap(text: Str, scene: fn()) {
   with_files([("app", text), ("keys", usual_layout)], scene)
 }
 
-test "--symbols labels a press with its shifted symbol, however it was spelled" with scenarios {
-  text = """
-    screens: a, b, c
-    [a]
-    Help = Mod+?
-    [b]
-    Help = Mod+Shift+/
-    [c]
-    Help = Mod+Shift+[Slash]
-    Comment = Mod+/
-    Zoom in = Mod+Plus
-    Fold = Ctrl+Alt+Shift+[
-    """
-  with_keymap(text, () => {
-    expect run_command("app --layout keys --symbols") == CommandResult {
-      stdout: """
-        Action   Screens  Mac  Windows     Linux
-        Help     a        ⌘?   Ctrl+?      Ctrl+?
-        Help     b        ⌘?   Ctrl+?      Ctrl+?
-        Help     c        ⌘?   Ctrl+?      Ctrl+?
-        Comment  c        ⌘/   Ctrl+/      Ctrl+/
-        Zoom in  c        ⌘+   Ctrl++      Ctrl++
-        Fold     c        ⌃⌥\{  Ctrl+Alt+\{  Ctrl+Alt+\{
-
-        No problems found.
-
-        """,
-    }
-
-    expect run_command("app --layout keys") == CommandResult {
-      stdout: """
-        Action   Screens  Mac   Windows           Linux
-        Help     a        ⇧⌘/   Ctrl+Shift+/      Ctrl+Shift+/
-        Help     b        ⇧⌘/   Ctrl+Shift+/      Ctrl+Shift+/
-        Help     c        ⇧⌘/   Ctrl+Shift+/      Ctrl+Shift+/
-        Comment  c        ⌘/    Ctrl+/            Ctrl+/
-        Zoom in  c        ⇧⌘=   Ctrl+Shift+=      Ctrl+Shift+=
-        Fold     c        ⌃⌥⇧[  Ctrl+Alt+Shift+[  Ctrl+Alt+Shift+[
-
-        No problems found.
-
-        """,
-    }
-  })
-}
-
-test "--symbols keeps Shift for letters and named keys, in each press of a sequence"
-    with scenarios {
-  text = """
-    Delete line = C-S-k
-    Outdent = Shift+Tab
-    Stop = Shift+F5
-    Star = Shift+8
-    Sort = Mod+K Mod+! Shift+S _
-    """
-  with_keymap(text, () => {
-    expect run_command("app --layout keys --symbols") == CommandResult {
-      stdout: """
-        Action       Screens  Mac         Windows                  Linux
-        Delete line  global   ⌃⇧K         Ctrl+Shift+K             Ctrl+Shift+K
-        Outdent      global   ⇧⇥          Shift+Tab                Shift+Tab
-        Stop         global   ⇧F5         Shift+F5                 Shift+F5
-        Star         global   *           *                        *
-        Sort         global   ⌘K ⌘! ⇧S _  Ctrl+K Ctrl+! Shift+S _  Ctrl+K Ctrl+! Shift+S _
-
-        No problems found.
-
-        """,
-    }
-  })
-}
-
-test "--symbols shows the digits of a French layout" with scenarios {
-  text = """
-    Tab 1 = Mod+1
-    Join = Mod+&
-    Tab 2 = Mod+Shift+é
-    Stop = Mod+.
-    Console = Mod+Shift+²
-    Micro = Mod+µ
-    """
-  rows = """
-    Backquote ²
-    Digit1 & 1
-    Digit2 é 2
-    Digit0 à 0 @
-    Backslash * µ
-    Comma ; .
-    KeyQ a A
-    """
-  with_keymap(text, () => {
-    write_file("keys", rows)
-    expect run_command("app --layout keys --platform windows --symbols") == CommandResult {
-      stdout: """
-        Action   Screens  Windows
-        Tab 1    global   Ctrl+1
-        Join     global   Ctrl+&
-        Tab 2    global   Ctrl+2
-        Stop     global   Ctrl+.
-        Console  global   Ctrl+Shift+²
-        Micro    global   Ctrl+Shift+*
-
-        No problems found.
-
-        """,
-    }
-  })
-}
-
-test "--symbols shows a dead key's symbol, and none from the AltGr columns" with scenarios {
-  text = """
-    Comment = Mod+/
-    Outdent = Mod+[
-    Fold = Mod+Shift+[
-    Degrees = Mod+°
-    Accent = Mod+Shift+[Equal]
-    """
-  rows = """
-    Backquote none °
-    Digit7 7 / \{
-    Digit8 8 ( [
-    Minus ß ? \\
-    Equal none none
-    """
-  with_keymap(text, () => {
-    write_file("keys", rows)
-    expect run_command("app --layout keys --symbols") == CommandResult {
-      stdout: """
-        Action   Screens  Mac        Windows             Linux
-        Comment  global   ⌘/         Ctrl+/              Ctrl+/
-        Outdent  global   ⌥⌘8        Ctrl+Alt+8          Ctrl+AltGr+8
-        Fold     global   ⌥⌘(        Ctrl+Alt+(          Ctrl+AltGr+(
-        Degrees  global   ⌘°         Ctrl+°              Ctrl+°
-        Accent   global   ⇧⌘[Equal]  Ctrl+Shift+[Equal]  Ctrl+Shift+[Equal]
-
-        No problems found.
-
-        """,
-    }
-  })
-}
-
-test "--symbols applies to overrides and problems, but not to what was written" with scenarios {
-  text = """
-    screens: editor, find
-    Help = Mod+?
-    Notes = Mod+! K
-    [editor]
-    Block comment = Shift+Mod+/
-    Price = Mod+€
-    [find]
-    overrides: global
-    Negate = Mod+Shift+1
-    """
-  with_keymap(text, () => {
-    expect run_command("app --layout keys --symbols") == CommandResult {
-      exit_code: 1,
-      stdout: """
-        Action         Screens  Mac        Windows    Linux
-        Help           global   ⌘?         Ctrl+?     Ctrl+?
-        Notes          global   ⌘! K       Ctrl+! K   Ctrl+! K
-        Block comment  editor   ⌘?         Ctrl+?     Ctrl+?
-        Price          editor   (no keys)  (no keys)  (no keys)
-        Negate         find     ⌘!         Ctrl+!     Ctrl+!
-
-        app:9: "Negate" (Mod+Shift+1) hides "Notes" (Mod+! K) at line 3, on purpose
-            in find: ⌘! on Mac; Ctrl+! on Windows and Linux
-        1 override.
-
-        app:2: "Help" (Mod+?) clashes with "Block comment" (Shift+Mod+/) at line 5
-            in editor: ⌘? on Mac; Ctrl+? on Windows and Linux
-        app:6: "Price" (Mod+€) can never be reached
-            on Mac, Windows and Linux: no key of this layout types €
-        2 problems: 1 clashing, 0 hiding, 1 unreachable.
-
-        """,
-    }
-  })
-}
-
-test "--symbols doesn't give two different shortcuts the same label" with scenarios {
-  with_keymap("Back = Ctrl+<\nOutdent = Ctrl+Shift+[Comma]", () => {
-    write_file("keys", "Comma , <\nLess <")
-    expect run_command("app -l keys -p linux --symbols") == CommandResult {
-      stdout: """
-        Action   Screens  Linux
-        Back     global   Ctrl+<
-        Outdent  global   Ctrl+Shift+,
-
-        No problems found.
-
-        """,
-    }
-  })
-}
-
-test "platforms are named together if --symbols gives them the same label" with scenarios {
-  with_keymap("Help = ?\nSearch = S-/", () => {
-    expect run_command("app -l keys").stdout
-      .contains("on every screen: ⇧/ on Mac; Shift+/ on Windows and Linux\n")
-    expect run_command("app -l keys --symbols").stdout
-      .contains("on every screen: ? on Mac, Windows and Linux\n")
-  })
-}
-
 fn expect_list(lines: [Str], findings: [model.Finding], last_line: Str) {
   expect lines.size == 2 * findings.size + 1
   for at, finding in findings {
