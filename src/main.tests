@@ -1,7 +1,6 @@
 // Runs the real main on a simulated machine. The helpers come first, and then the tests of the
 // command's options and files. src/end_to_end has the other subjects, one to a file.
-import server/scenarios { CommandResult, run_command, write_file }
-import ./model
+import server/scenarios { CommandResult, run_command }
 
 // Part of a US layout, with @ on AltGr+Q as a German one has it.
 const usual_layout = """
@@ -143,209 +142,5 @@ test "a closed pipe ends the command quietly, and not with 0" with scenarios {
     command.close_output()
     expect command.wait_for_exit(5s) == 141
     expect command.stderr() == ""
-  })
-}
-
-fn with_keymap(text: Str, scene: fn()) {
-  with_files([("app", text), ("keys", usual_layout)], scene)
-}
-
-fn expect_list(lines: [Str], findings: [model.Finding], last_line: Str) {
-  expect lines.size == 2 * findings.size + 1
-  for at, finding in findings {
-    expect lines[2 * at] == finding.headline
-    expect finding.details.has(lines[2 * at + 1])
-  }
-
-  expect lines[2 * findings.size] == last_line
-}
-
-fn expect_models_answer(
-  app: model.App,
-  keyboard: model.Keyboard,
-  named: [model.Platform],
-  has_symbols: Bool = false,
-) {
-  var options = named.map(platform => " -p {platform.name}").join("")
-  if has_symbols { options.add(" --symbols") }
-  result = run_command("app -l keys{options}")
-  (cells, printed) = cells_and_problems(result.stdout)
-  var lines = printed.lines()
-
-  platforms = model.Platform.all.filter(platform => named.is_empty() or named.has(platform))
-  expected = model.Run { app, keyboard, platforms, has_symbols }
-  problems = expected.problems()
-  overrides = expected.overrides()
-  expect cells == expected.cells()
-  if not overrides.is_empty() {
-    count = if overrides.size == 1 { "1 override." } else { "{overrides.size} overrides." }
-    (listed, some(rest)) = printed.cut_text("\n\n") else panic("a blank line ends the overrides")
-    expect_list(listed.lines(), overrides, count)
-    lines = rest.lines()
-  }
-
-  expect_list(lines, problems, model.summary(problems))
-  expect result.exit_code == if problems.is_empty() { 0 } else { 1 }
-  expect result.stderr == ""
-}
-
-test "the whole answer matches a simple model's" (
-  drawn: model.Drawn,
-  keyboard: model.Keyboard,
-  named: model.Platforms,
-) with scenarios {
-  app = model.App(drawn)
-  with_keymap(app.text, () => {
-    write_file("keys", keyboard.rows)
-    expect_models_answer(app, keyboard, [])
-    expect_models_answer(app, keyboard, named)
-    expect_models_answer(app, keyboard, named, has_symbols: true)
-    for platform in model.Platform.all { expect_models_answer(app, keyboard, [platform]) }
-  })
-}
-
-test "screens that list one another get the model's answer" (rivals: model.Rivals) with scenarios {
-  app = model.App(rivals.drawn())
-  with_keymap(app.text, () => {
-    write_file("keys", model.Keyboard.full.rows)
-    expect_models_answer(app, :full, [])
-  })
-}
-
-// Lists the two line numbers of each conflict in an answer, whether it's a problem or an override.
-fn pairs_told_in(stdout: Str) -> List<List<Text>> {
-  stdout.lines()
-    .filter_map(line => {
-      (headline, other) = line.trim_suffix(", on purpose").cut_text(" at line ")
-      pair: List<Text> = [headline.trim_prefix("app:").cut(':').0, try other]
-      pair.sorted()
-    })
-    .sorted()
-}
-
-test "overrides: lines neither lose a conflict nor add one" (
-  drawn: model.Drawn,
-  rivals: model.Rivals,
-) with scenarios {
-  with_keymap("", () => {
-    write_file("keys", model.Keyboard.full.rows)
-    for text in [model.App(drawn).text, model.App(rivals.drawn()).text] {
-      write_file("app", text)
-      write_file("plain", text.replace("overrides:", "#"))
-      for platform in model.Platform.all {
-        told = run_command("app -l keys -p {platform.name}").stdout
-        plain = run_command("plain -l keys -p {platform.name}").stdout.replace("plain:", "app:")
-        expect pairs_told_in(told) == pairs_told_in(plain)
-        expect cells_and_problems(told).0 == cells_and_problems(plain).0
-      }
-    }
-  })
-}
-
-// Takes the labels out of an answer. Each conflict is left with its screens and its platforms.
-fn without_labels(stdout: Str) -> List<Text> {
-  (rows, findings) = cells_and_problems(stdout)
-  var kept = rows.map(row => row[..2].join("  ")), has_labels = false
-  for line in findings.lines() {
-    if has_labels {
-      platforms = model.Platform.all.filter(platform => line.contains(platform.title))
-      kept.push("{line.cut(':').0}: {platforms}")
-    } else {
-      kept.push(line)
-    }
-
-    has_labels = line.contains(" at line ")
-  }
-
-  kept
-}
-
-test "--symbols changes only the labels" (drawn: model.Drawn, keyboard: model.Keyboard)
-    with scenarios {
-  with_keymap(model.App(drawn).text, () => {
-    write_file("keys", keyboard.rows)
-    before = run_command("app -l keys")
-    after = run_command("app -l keys --symbols")
-    expect after.exit_code == before.exit_code and after.stderr == ""
-    expect without_labels(after.stdout) == without_labels(before.stdout)
-  })
-}
-
-// There are few words, so that names often share one, and some mean something else in a keymap.
-table Word | text: Str {
-  message  | "message"
-  capital  | "Message"
-  global   | "global"
-  on       | "on"
-  mac      | "mac"
-  keyword  | "together:"
-  comment  | "#é"
-}
-
-type Name = List<Word> where 1 <= it.size <= 4
-
-// Spells out a new name for each of the model's screens. One keeps its name if the new one is
-// taken.
-fn new_names(drawn: [Name; 4]) -> List<Text> {
-  var names = List<Text>()
-  for at, words in drawn {
-    name = words.map(word => word.text).join(" ")
-    names.push(if name == "global" or names.has(name) { model.screens[at] } else { name })
-  }
-
-  names
-}
-
-fn renamed(text: Str, names: [Text]) -> Text {
-  var changed: Text = text
-  for at, name in names { changed = changed.replace(model.screens[at], name) }
-  changed
-}
-
-// Takes an answer apart into the cells of its table, without their padding, and the lines below it.
-fn cells_and_problems(stdout: Str) -> (List<List<Text>>, Text) {
-  (labels, some(problems)) = stdout.cut_text("\n\n") else panic("an answer starts with a table")
-  cells = labels.lines().map(row => {
-    row.split_text("  ").filter(cell => not cell.is_empty()).map(cell => "{cell.trim()}")
-  })
-
-  (cells, problems)
-}
-
-test "renaming screens changes only their names" (app: model.Drawn, drawn: [Name; 4])
-    with scenarios {
-  names = new_names(drawn)
-  text = model.App(app).text
-  with_keymap(text, () => {
-    before = run_command("app -l keys")
-    write_file("app", renamed(text, names))
-    after = run_command("app -l keys")
-    expect after.exit_code == before.exit_code and after.stderr == ""
-    expect cells_and_problems(after.stdout) == cells_and_problems(renamed(before.stdout, names))
-  })
-}
-
-// Lists the screens that an answer names, in its table and in its problems.
-fn screens_named_in(stdout: Str) -> List<Text> {
-  (rows, problems) = cells_and_problems(stdout)
-  var named = rows[1..].flat_map(row => row[1].split_text(", ").map(name => "{name}"))
-  for line in problems.lines() {
-    (occasion, _) = line.cut_last(':')
-    if occasion.strip_prefix("    in ") is some(name) { named.push(name) }
-    if occasion.strip_prefix("    while ") is some(pair) {
-      for name in pair.trim_suffix(" are both active").split_text(" and ") { named.push(name) }
-    }
-  }
-
-  named
-}
-
-test "an answer only names declared screens" (app: model.Drawn, drawn: [Name; 4]) with scenarios {
-  names = new_names(drawn)
-  text = model.App(app).text
-  with_keymap(renamed(text, names), () => {
-    for name in screens_named_in(run_command("app -l keys").stdout) {
-      expect name == "global" or names.has(name)
-    }
   })
 }
