@@ -108,6 +108,13 @@ test "the mistakes in both files are reported, and nothing is audited" with scen
   ])
 }
 
+test "both files are reported for DEL and a row that's repeated in another case" with scenarios {
+  expect answer("Kill word = M-DEL\n", layout: "KeyK k K\nkeyk x X\n") == mistakes([
+    "app:1: DEL is Backspace in Emacs and Delete elsewhere, so write one of those",
+    "keys:2: keyk already has a row",
+  ])
+}
+
 test "a line that isn't UTF-8 is reported with its number" with scenarios {
   expect answer(concat(["Save = K\n", [0xd6], "ffnen = Q\n"]))
     == mistakes(["app:2: the line isn't UTF-8 text"])

@@ -70,6 +70,20 @@ test "control characters in a keymap don't reach the terminal" {
   expect not answer("A = \u{1b}[2J").stderr.contains("\u{1b}")
 }
 
+test "a quoted tab is replaced, in files with a byte-order mark and mixed line endings" {
+  keymap = "\u{feff}# Shortcuts\r\nSave all = Mod+S\tK\rSave = C-s\r\n"
+  layout = "KeyK k K\r\nKeyS s S\r\n"
+  expect answer(keymap, "--platform linux", layout) == problems("""
+    Action    Screens  Linux
+    Save all  global   Ctrl+S K
+    Save      global   Ctrl+S
+
+    app:3: "Save" (C-s) hides "Save all" (Mod+S\u{fffd}K) at line 2
+        on every screen: Ctrl+S on Linux
+    1 problem: 0 clashing, 1 hiding, 0 unreachable.
+    """)
+}
+
 test "screens whose names share a word are different screens" {
   keymap = """
     screens: message list, message view, global search

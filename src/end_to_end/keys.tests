@@ -63,6 +63,56 @@ test "a binding that needs a missing AltGr key is a problem on Linux" {
     """)
 }
 
+test "a binding keeps its labels on the platforms that can press it" {
+  keymap = """
+    Start = Win+K
+    Paste = Shift+Insert
+    Mention = AltGr+K
+    Undo = Mod+K [KeyZ]
+    """
+  layout = "KeyK k K\n"
+  expect answer(keymap, layout: layout) == problems("""
+    Action   Screens  Mac        Windows       Linux
+    Start    global   (no keys)  Win+K         Super+K
+    Paste    global   (no keys)  Shift+Insert  Shift+Insert
+    Mention  global   ⌥K         Ctrl+Alt+K    (no keys)
+    Undo     global   (no keys)  (no keys)     (no keys)
+
+    app:1: "Start" (Win+K) can never be reached
+        on Mac: there's no Win key (Super is Cmd on a Mac and Win elsewhere)
+    app:2: "Paste" (Shift+Insert) can never be reached
+        on Mac: there's no Insert key
+    app:3: "Mention" (AltGr+K) can never be reached
+        on Linux: this layout has no AltGr key
+    app:4: "Undo" (Mod+K [KeyZ]) can never be reached
+        on Mac, Windows and Linux: this layout has no key named KeyZ
+    4 problems: 0 clashing, 0 hiding, 4 unreachable.
+    """)
+}
+
+test "a symbol on AltGr clashes with other shortcuts on each platform" {
+  keymap = """
+    Mention = @
+    Quit = Alt+Ctrl+Q
+    Fill = M-q
+    Ohm = Ω
+    """
+  layout = "KeyQ q Q @ Ω\n"
+  expect answer(keymap, layout: layout) == problems("""
+    Action   Screens  Mac  Windows           Linux
+    Mention  global   ⌥Q   Ctrl+Alt+Q        AltGr+Q
+    Quit     global   ⌃⌥Q  Ctrl+Alt+Q        Ctrl+Alt+Q
+    Fill     global   ⌥Q   Alt+Q             Alt+Q
+    Ohm      global   ⌥⇧Q  Ctrl+Alt+Shift+Q  AltGr+Shift+Q
+
+    app:1: "Mention" (@) clashes with "Quit" (Alt+Ctrl+Q) at line 2
+        on every screen: Ctrl+Alt+Q on Windows
+    app:1: "Mention" (@) clashes with "Fill" (M-q) at line 3
+        on every screen: ⌥Q on Mac
+    2 problems: 2 clashing, 0 hiding, 0 unreachable.
+    """)
+}
+
 test "only the easiest of two keys that type a symbol is checked" {
   layout = "Comma , <\nLess <"
   expect answer("Back = Ctrl+<\nOutdent = Ctrl+Shift+[Comma]", layout: layout).exit_code == 0
@@ -112,6 +162,21 @@ test "a number pad in any case comes after every column of the other keys" {
     """)
 }
 
+test "the easiest of the number pad's keys gets a symbol" {
+  keymap = "Zoom in = Mod+Plus\nExpand = Mod+[NumpadAdd]\nGrow = Mod+Shift+[NumpadA]\n"
+  layout = "NumpadA x +\nNumpadAdd +\n"
+  expect answer(keymap, "--platform windows --symbols", layout) == problems("""
+    Action   Screens  Windows
+    Zoom in  global   Ctrl++
+    Expand   global   Ctrl++
+    Grow     global   Ctrl+Shift+X
+
+    app:1: "Zoom in" (Mod+Plus) clashes with "Expand" (Mod+[NumpadAdd]) at line 2
+        on every screen: Ctrl++ on Windows
+    1 problem: 1 clashing, 0 hiding, 0 unreachable.
+    """)
+}
+
 test "↵ is Enter and − is Minus, even if a key types them" {
   keymap = "Send = ⌘↵\nRun = Mod+Enter\nZoom out = ⌘−\nFold = Mod+Minus\n"
   layout = each("Minus - _\n", "Hook ↵\nDash −\nMinus - _\n")
@@ -155,4 +220,27 @@ test "I and İ mean the i key, on a Turkish layout or any other" {
   keymap = "Italic = {each("I", "İ")}\nInfo = [Dotted]"
   layout = each("Dotless ı I\nDotted i İ", "Dotted i I")
   expect answer(keymap, layout: layout).stdout.contains("1 problem: 1 clashing")
+}
+
+test "Turkish i and ı are different keys, and two tabs leave no column empty" {
+  keymap = """
+    Italic = Ctrl+I
+    Info = Ctrl+ı
+    Upper = Ctrl+Ö
+    Console = Ctrl+[Backquote]
+    Degrees = Ctrl+°
+    """
+  layout = "KeyI ı I\nQuote i İ\nComma ö Ö\nBackquote\t\t°\n"
+  expect answer(keymap, "--platform linux", layout) == problems("""
+    Action   Screens  Linux
+    Italic   global   Ctrl+i
+    Info     global   Ctrl+ı
+    Upper    global   Ctrl+Ö
+    Console  global   Ctrl+°
+    Degrees  global   Ctrl+°
+
+    app:4: "Console" (Ctrl+[Backquote]) clashes with "Degrees" (Ctrl+°) at line 5
+        on every screen: Ctrl+° on Linux
+    1 problem: 1 clashing, 0 hiding, 0 unreachable.
+    """)
 }

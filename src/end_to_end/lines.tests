@@ -158,3 +158,29 @@ test "such a sign is a key if it's first or last, or has a modifier or a comma" 
     1 problem: 1 clashing, 0 hiding, 0 unreachable.
     """)
 }
+
+test "only # starts a comment, A- is always Alt, and a comma after ⌘- is the key" {
+  keymap = """
+    #general = Ctrl+Alt+Z
+    // Old = Ctrl+Alt+Z
+    Jump = Ctrl+A-Z
+    Fold = ⌘-, K
+    Settings = ⌘,
+    Zoom out = ⌘-
+    """
+  layout = "KeyK k K\nKeyZ z Z\nComma , <\nMinus - _\n"
+  expect answer(keymap, "--platform mac", layout) == problems("""
+    Action    Screens  Mac
+    // Old    global   ⌃⌥Z
+    Jump      global   ⌃⌥Z
+    Fold      global   ⌘, K
+    Settings  global   ⌘,
+    Zoom out  global   ⌘-
+
+    app:2: "// Old" (Ctrl+Alt+Z) clashes with "Jump" (Ctrl+A-Z) at line 3
+        on every screen: ⌃⌥Z on Mac
+    app:5: "Settings" (⌘,) hides "Fold" (⌘-, K) at line 4
+        on every screen: ⌘, on Mac
+    2 problems: 1 clashing, 1 hiding, 0 unreachable.
+    """)
+}
