@@ -20,9 +20,13 @@ type Reader {
   keymap: Keymap,
   declared: Set<Text>,
   scope: Scope,
-  has_bad_heading: Bool = false,       // If so, `scope` is left over from an earlier one.
-  unchecked: List<(Int, Scope)> = [],  // The number of each "overrides:" line, and what it set.
+  has_bad_heading: Bool = false,  // If so, `scope` is left over from an earlier one.
+  lists_that_must_meet: List<OverridesLine> = [],
 }
+
+// An "overrides:" line, and the scope that it set. Each screen in its list has to be able to meet
+// one of its heading's, which is only known at the end of the file.
+type OverridesLine { number: Int, scope: Scope }
 
 type BadLine { message: Text }
 
@@ -119,17 +123,19 @@ pub fn parse(text: Str) -> Keymap {
 
     invariant if mistakes.is_empty() {
       not reader.has_bad_heading
-        and reader.will_check(reader.scope)
-        and every binding in reader.keymap.bindings { reader.will_check(binding.scope) }
+        and suits_heading(reader.scope)
+        and reader.will_check_list_meets(reader.scope)
+        and every binding in reader.keymap.bindings {
+          suits_heading(binding.scope) and reader.will_check_list_meets(binding.scope)
+        }
     }
 
     reader.read_line(line) catch e {
       mistakes.push(Mistake { line: line.number, message: e.message })
-      if line.text.starts_with("[") { reader.has_bad_heading = true }
     }
   }
 
-  mistakes.append(reader.overrides_that_never_meet())
+  mistakes.append(reader.lists_that_never_meet())
   mistakes.sort_by(mistake => mistake.line)
   if not mistakes.is_empty() { fail Invalid { mistakes } }
   reader.keymap
@@ -168,48 +174,64 @@ fn Reader.read_line(edit self, line: Line) {
         + if form_of(line.text) is :binding { [old @scope] } else { [] }
   }
 
-  if has_lone('#', line.text) {
+  kind = kind_of(line.text)
+
+  // A heading counts as bad until all of it has been read.
+  if kind is :heading(_) { @has_bad_heading = true }
+  refuse_misplaced_signs(line.text, kind)
+  match kind {
+    :heading(heading) => {
+      @scope = @read_heading(heading)
+      @has_bad_heading = false
+    }
+    :screens(list) => @declared.extend(names_in(list))
+    :together(list) => @read_together(list)
+    :overrides(list) => @read_overrides(line.number, list)
+    :binding(action, written) => @add_binding(line.number, action.trim(), written.trim())
+    :unknown => fail BadLine {
+      message: `expected "ACTION = SHORTCUT", "[SCREEN]", "screens:", "together:" or "overrides:"`,
+    }
+  }
+}
+
+// What a line sets out to be, even if it has a mistake, and the text that's still to be read.
+type LineKind =
+  | heading(Str)
+  | screens(Str)
+  | together(Str)
+  | overrides(Str)
+  | binding(action: Str, written: Str)
+  | unknown
+
+fn kind_of(line: Str) -> LineKind {
+  if line.strip_prefix("[") is some(heading) { return :heading(heading) }
+  if line.strip_prefix("screens:") is some(list) { return :screens(list) }
+  if line.strip_prefix("together:") is some(list) { return :together(list) }
+  if line.strip_prefix("overrides:") is some(list) { return :overrides(list) }
+  if line.cut('=') is (action, some(written)) { :binding(action, written) } else { :unknown }
+}
+
+// These are README.md's three rules on remarks, brackets and equals signs, in its order.
+fn refuse_misplaced_signs(line: Str, kind: LineKind) {
+  if has_lone('#', line) {
     fail BadLine {
       message: "a comment takes a whole line, "
         + `and the # key can be written with a comma after it, as in "#, K"`,
     }
   }
 
-  if line.text.cut('=') is (action, some(written)) {
-    if line.text.starts_with("[") {
+  match kind {
+    :heading(_) => if line.has('=') {
       fail BadLine { message: "a line that starts with [ is a heading, and can't have an = in it" }
     }
-
-    if line.text.starts_with("screens:")
-        or line.text.starts_with("together:")
-        or line.text.starts_with("overrides:") {
+    :screens(_) | :together(_) | :overrides(_) => if line.has('=') {
       fail BadLine { message: "a list of screens can't have an = in it" }
     }
-
-    // This comes before trimming, or it would miss the second = in "Insert <= = Ctrl+K".
-    if has_lone('=', written) {
+    // `written` isn't trimmed yet, or this would miss the second = in "Insert <= = Ctrl+K".
+    :binding(_, written) => if has_lone('=', written) {
       fail BadLine { message: "a name can't have an = in it, and the = key can be written Equal" }
     }
-
-    @add_binding(line.number, action.trim(), written.trim())
-  } else if line.text.strip_prefix("[") is some(heading) {
-    @scope = @read_heading(heading)
-    @has_bad_heading = false
-  } else if line.text.strip_prefix("screens:") is some(list) {
-    @declared.extend(names_in(list))
-  } else if line.text.strip_prefix("together:") is some(list) {
-    group = @screens_in(list)
-    if group.size < 2 {
-      fail BadLine { message: "\"together:\" needs at least two screens" }
-    }
-
-    @keymap.screens.allow_together(group)
-  } else if line.text.strip_prefix("overrides:") is some(list) {
-    @read_overrides(line.number, list)
-  } else {
-    fail BadLine {
-      message: `expected "ACTION = SHORTCUT", "[SCREEN]", "screens:", "together:" or "overrides:"`,
-    }
+    :unknown => {}
   }
 }
 
@@ -220,6 +242,15 @@ fn Reader.add_binding(edit self, line: Int, action: Str, written: Str) {
 
   strokes = shortcut.parse(written) catch e { fail BadLine { message: e.text() } }
   @keymap.bindings.push(Binding { line, action, written, strokes, scope: @scope })
+}
+
+fn Reader.read_together(edit self, list: Str) {
+  group = @screens_in(list)
+  if group.size < 2 {
+    fail BadLine { message: "\"together:\" needs at least two screens" }
+  }
+
+  @keymap.screens.allow_together(group)
 }
 
 fn Reader.read_overrides(edit self, line: Int, list: Str) {
@@ -239,19 +270,20 @@ fn Reader.read_overrides(edit self, line: Int, list: Str) {
     fail BadLine { message: "\"{own}\" is one of this heading's own screens" }
   }
 
-  @unchecked.push((line, @scope))
+  @lists_that_must_meet.push(OverridesLine { number: line, scope: @scope })
 }
 
 // This has to wait for the end of the file, since a "together:" line counts wherever it is.
-fn Reader.overrides_that_never_meet(self) -> List<Mistake> {
+fn Reader.lists_that_never_meet(self) -> List<Mistake> {
   claim if result.is_empty() {
-    every entry in @unchecked { can_meet_all(entry.1, @keymap.screens) }
+    every line in @lists_that_must_meet { can_meet_all(line.scope, @keymap.screens) }
   }
 
-  @unchecked.filter_map(((line, scope)) => {
-    names = scope.overrides.keys()
-    apart = try names.first_where(name => not @keymap.screens.overlap(scope.screens, [name]))
-    Mistake { line, message: "\"{apart}\" can't be active with any of this heading's screens" }
+  @lists_that_must_meet.filter_map(line => {
+    names = line.scope.overrides.keys()
+    apart = try names.first_where(name => not @keymap.screens.overlap(line.scope.screens, [name]))
+    message = "\"{apart}\" can't be active with any of this heading's screens"
+    Mistake { line: line.number, message }
   })
 }
 
@@ -313,6 +345,9 @@ fn names_in(list: Str) -> List<Text> {
 
   names.into_list()
 }
+
+// The rest of this file says what the claims mean. `form_of` shares no code with `kind_of`, so that
+// one slip can't change both, and a line with a misplaced sign has no known form.
 
 spec type Form = binding | heading | screens | together | overrides | unknown
 
@@ -398,9 +433,9 @@ spec fn can_meet_all(scope: Scope, app_screens: Screens) -> Bool {
   }
 }
 
-spec fn Reader.will_check(self, scope: Scope) -> Bool {
-  suits_heading(scope)
-    and (scope.overrides.is_empty() or any entry in @unchecked { identical(entry.1, scope) })
+// The scope has no list, or `lists_that_never_meet` will look at it.
+spec fn Reader.will_check_list_meets(self, scope: Scope) -> Bool {
+  scope.overrides.is_empty() or any line in @lists_that_must_meet { identical(line.scope, scope) }
 }
 
 spec fn names_both(line: Str, a: Text, b: Text) -> Bool {
