@@ -26,9 +26,9 @@ fn shifted_symbol(press: Press, layout: Layout) -> Char? {
     (result == shown)
       == (press.held.shift
         and press.key is :row(row)
-        and layout.rows[row].legends[1] == shown
+        and layout.rows[row].cells[1]?.legend == shown
         and not unicode.is_letter(shown)
-        and layout.rows[row].symbols[1] is some(symbol)
+        and layout.rows[row].cells[1]?.symbol is some(symbol)
         and not is_typed_another_way(symbol, row, layout)
         and reads_as(shown, symbol))
   }
@@ -44,11 +44,10 @@ fn shifted_symbol(press: Press, layout: Layout) -> Char? {
 
   if not press.held.shift { return none }
   :row(row) = press.key else return none
-  symbol = try layout.rows[row].symbol_at(:shift)
-  legend = try layout.rows[row].legends[1]
-  if unicode.is_letter(legend) { return none }
-  if layout.find_symbol(symbol) != Place { row, level: :shift } { return none }
-  if reads_as(legend, symbol) { legend } else { none }
+  cell = try layout.rows[row].cell_at(:shift)
+  if unicode.is_letter(cell.legend) { return none }
+  if layout.find_symbol(cell.symbol) != Place { row, level: :shift } { return none }
+  if reads_as(cell.legend, cell.symbol) { cell.legend } else { none }
 }
 
 // A key of this one's kind types it without Shift, or an earlier one does with Shift. Or this key
@@ -56,9 +55,9 @@ fn shifted_symbol(press: Press, layout: Layout) -> Char? {
 spec fn is_typed_another_way(symbol: Char, row: Size, layout: Layout) -> Bool {
   row < layout.rows.size and any at, other in layout.rows {
     if is_same_kind(other, layout.rows[row]) {
-      other.symbols[0] == symbol or (at < row and other.symbols[1] == symbol)
+      other.cells[0]?.symbol == symbol or (at < row and other.cells[1]?.symbol == symbol)
     } else {
-      not is_pad_key(other) and any column in 0..4 { other.symbols[column] == symbol }
+      not is_pad_key(other) and any column in 0..4 { other.cells[column]?.symbol == symbol }
     }
   }
 }
@@ -101,20 +100,25 @@ fn key_label(key: PhysicalKey, platform: Platform, layout: Layout) -> Text {
 // Returns what a key types by itself, as a capital if it has one. Returns none if that would be
 // taken for some other key.
 fn key_cap(row: Size, layout: Layout) -> Text? {
-  symbol = try layout.rows[row].symbol_at(:plain)
-  if layout.find_symbol(symbol) != Place { row, level: :plain } { return none }
+  cell = try layout.rows[row].cell_at(:plain)
+  if layout.find_symbol(cell.symbol) != Place { row, level: :plain } { return none }
 
-  // Neither Turkish ı nor i is labeled I, which is on the first key, but is read as the second.
-  legends = layout.rows[row].legends
-  for cap in [unicode.upper_char(symbol), try legends[0]] {
-    if not legends.has(cap) and layout.rows.any(other => other.legends.has(cap)) { continue }
-    if reads_as(cap, symbol) { return "{cap}" }
+  capital = unicode.upper_char(cell.symbol)
+  if not is_only_on_other_keys(capital, row, layout) and reads_as(capital, cell.symbol) {
+    return "{capital}"
   }
 
-  none
+  if reads_as(cell.legend, cell.symbol) { "{cell.legend}" } else { none }
 }
 
-// Says whether a shortcut of just this character means the symbol. ↑ and ⌘ mean other keys.
+// A person would press the key that shows the legend. So the Turkish i key can't be labeled I,
+// which is printed on the ı key.
+fn is_only_on_other_keys(legend: Char, row: Size, layout: Layout) -> Bool {
+  not layout.rows[row].has_legend(legend) and layout.rows.any(other => other.has_legend(legend))
+}
+
+// Says whether a shortcut of just this character means the symbol. ↑ and ⌘ mean other keys, and I
+// means i, even though it's the capital of ı too.
 fn reads_as(shown: Char, symbol: Char) -> Bool {
   strokes = shortcut.parse("{shown}") catch _ { return false }
   strokes == [Stroke { modifiers: [], key: :symbol(symbol) }]

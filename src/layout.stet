@@ -10,13 +10,16 @@ pub table Level | needs_shift: Bool | needs_alt_gr: Bool {
   shift_alt_gr  | true              | true
 }
 
-// Letters are in lower case at every level, so a capital in a shortcut doesn't imply Shift.
-// `legends` are the same symbols as a person sees them on the key, in their own case.
-pub data Row { name: Text, symbols: [Char?; 4], legends: [Char?; 4] }
+// What a key types at one level. A letter's `symbol` is in lower case, so that a capital in a
+// shortcut doesn't imply Shift. `legend` is what a person sees on the key, in its own case.
+pub data Cell { symbol: Char, legend: Char }
+pub data Row { name: Text, cells: [Cell?; 4] }
 pub data Layout { rows: List<Row> }
 pub data Place { row: Size, level: Level }
 
-pub fn Row.symbol_at(self, level: Level) -> Char? { @symbols[Int(level)] }
+pub fn Row.cell_at(self, level: Level) -> Cell? { @cells[Int(level)] }
+pub fn Row.symbol_at(self, level: Level) -> Char? { @cell_at(level)?.symbol }
+pub fn Row.has_legend(self, legend: Char) -> Bool { @cells.any(cell => cell?.legend == legend) }
 fn Row.is_on_pad(self) -> Bool { @name.bytes.starts_with_no_case_ascii("Numpad") }
 
 // Finds the easiest way to type a symbol, and only uses the number pad if no other key types it. Of
@@ -66,7 +69,7 @@ pub fn Layout.find_name(self, name: Str) -> Size? {
 }
 
 pub fn Layout.uses_alt_gr(self) -> Bool {
-  @rows.any(row => row.symbol_at(:alt_gr) is not none or row.symbol_at(:shift_alt_gr) is not none)
+  @rows.any(row => row.cell_at(:alt_gr) is not none or row.cell_at(:shift_alt_gr) is not none)
 }
 
 type BadRow { message: Text }
@@ -97,7 +100,7 @@ fn Layout.add_row(edit self, line: Str) {
 
   words = line.words().list()
   name = words[0]
-  cells = words[1..]
+  columns = words[1..]
   if not shortcut.is_position_name(name) {
     fail BadRow { message: "a row starts with its key's name, such as KeyQ, and not \"{name}\"" }
   }
@@ -109,17 +112,18 @@ fn Layout.add_row(edit self, line: Str) {
 
   if @find_name(name) is not none { fail BadRow { message: "{name} already has a row" } }
 
-  var row = Row { name, symbols: [none; 4], legends: [none; 4] }
-  if cells.size > row.symbols.size {
+  var row = Row { name, cells: [none; 4] }
+  if columns.size > row.cells.size {
     fail BadRow { message: "a key has at most 4 symbols: plain, Shift, AltGr and Shift+AltGr" }
   }
 
-  for column, cell in cells {
-    if cell == "none" { continue }
-    row.symbols[column] = shortcut.symbol(cell)
-      else fail BadRow { message: "\"{cell}\" isn't one visible character, or \"none\"" }
-    row.legends[column] = shortcut.character(cell)
-  }
-
+  for at, word in columns { row.cells[at] = parse_cell(word) }
   @rows.push(row)
+}
+
+fn parse_cell(word: Str) -> Cell? {
+  if word == "none" { return none }
+  (some(symbol), some(legend)) = (shortcut.symbol(word), shortcut.character(word))
+    else fail BadRow { message: "\"{word}\" isn't one visible character, or \"none\"" }
+  Cell { symbol, legend }
 }

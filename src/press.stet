@@ -52,8 +52,8 @@ pub fn resolve(stroke: Stroke, platform: Platform, layout: Layout) -> Press {
   claim if succeeds
       and result.key is :row(row)
       and stroke.key is :symbol(letter)
-      and layout.rows[row].symbols[1] == letter
-      and layout.rows[row].legends[1] is some('A'..='Z') {
+      and layout.rows[row].cells[1]?.symbol == letter
+      and layout.rows[row].cells[1]?.legend is some('A'..='Z') {
     result.held.shift == stroke.modifiers.has(:shift)
   }
 
@@ -76,8 +76,8 @@ pub fn resolve(stroke: Stroke, platform: Platform, layout: Layout) -> Press {
     fail Obstacle.no_alt_gr_key
   }
 
-  (key, level) = locate(stroke.key, platform, layout)
-  Press { held: held_for(written, level, platform), key }
+  (key, implied) = locate(stroke.key, platform, layout)
+  Press { held: held_for(written, implied, platform), key }
 }
 
 // The order of the modifiers makes no difference, and nor does repeating one.
@@ -110,31 +110,40 @@ fn outcome(stroke: Stroke, platform: Platform, layout: Layout) -> Outcome {
   :pressed(resolve(stroke, platform, layout) catch obstacle { return :refused(obstacle) })
 }
 
-fn locate(key: WrittenKey, platform: Platform, layout: Layout) -> (PhysicalKey, Level) {
+// The modifiers that a symbol brings to its press, whether or not they were written.
+type Implied { shift: Bool = false, alt_gr: Bool = false }
+
+fn locate(key: WrittenKey, platform: Platform, layout: Layout) -> (PhysicalKey, Implied) {
   match key {
     :fixed(:named(:insert)) if platform == :mac => fail Obstacle.no_insert_key
-    :fixed(fixed) => (:fixed(fixed), :plain)
-    :position(name) => (:row(layout.find_name(name) else fail Obstacle.no_position(name)), :plain)
+    :fixed(fixed) => (:fixed(fixed), Implied {})
+    :position(name) => {
+      row = layout.find_name(name) else fail Obstacle.no_position(name)
+      (:row(row), Implied {})
+    }
     :symbol(symbol) => {
       place = layout.find_symbol(symbol) else fail Obstacle.no_symbol(symbol)
-
-      // A Hebrew layout types C with Shift, but nobody holds Shift to copy.
-      is_shifted_capital =
-        place.level == :shift and layout.rows[place.row].legends[1] is some('A'..='Z')
-      (:row(place.row), if is_shifted_capital { :plain } else { place.level })
+      (:row(place.row), implied_by(layout.rows[place.row], place.level))
     }
   }
 }
 
-// Joins the modifiers that were written with those that the symbol needs. AltGr is Option on a Mac,
-// and Windows reports it as Ctrl+Alt.
-fn held_for(written: [Modifier], level: Level, platform: Platform) -> Held {
-  alt_gr = written.has(:alt_gr) or level.needs_alt_gr
+// A symbol brings the modifiers of its column, unless it's a capital from A to Z in the Shift
+// column. A Hebrew layout types C with Shift, but nobody holds Shift to copy.
+fn implied_by(row: Row, level: Level) -> Implied {
+  if level == :shift and row.cell_at(level)?.legend is some('A'..='Z') { return Implied {} }
+  Implied { shift: level.needs_shift, alt_gr: level.needs_alt_gr }
+}
+
+// Joins the modifiers that were written with those that the symbol brings. AltGr is Option on a
+// Mac, and Windows reports it as Ctrl+Alt.
+fn held_for(written: [Modifier], implied: Implied, platform: Platform) -> Held {
+  alt_gr = written.has(:alt_gr) or implied.alt_gr
   has_mod = written.has(:mod)
   Held {
     ctrl: written.has(:ctrl) or (has_mod and platform != :mac) or (alt_gr and platform == :windows),
     alt: written.has(:alt) or (alt_gr and platform != :linux),
-    shift: written.has(:shift) or level.needs_shift,
+    shift: written.has(:shift) or implied.shift,
     super: written.has(:super)
       or written.has(:cmd)
       or written.has(:win)
@@ -180,7 +189,7 @@ spec fn column_needs(column: Int, modifier: Modifier) -> Bool {
 
 // A capital from A to Z in the Shift column counts as plain. Every other cell has its own column.
 spec fn counts_as(row: Row, column: Int) -> Int {
-  if column == 1 and row.legends[1] is some('A'..='Z') { 0 } else { column }
+  if column == 1 and row.cells[1]?.legend is some('A'..='Z') { 0 } else { column }
 }
 
 // A key is held if it was written or the column needs it, and not otherwise.
@@ -198,10 +207,10 @@ spec fn holds_just(held: Held, written: [Modifier], column: Int, platform: Platf
 spec fn is_chosen(layout: Layout, row: Int, column: Int, symbol: Char) -> Bool {
   0 <= row < layout.rows.size
     and 0 <= column < 4
-    and layout.rows[row].symbols[column] == symbol
+    and layout.rows[row].cells[column]?.symbol == symbol
     and every at, other in layout.rows {
       every rival in 0..4 {
-        if other.symbols[rival] == symbol {
+        if other.cells[rival]?.symbol == symbol {
           if is_same_kind(other, layout.rows[row]) {
             column < rival or (column == rival and row <= at)
           } else {
@@ -248,7 +257,7 @@ pub spec fn prevents(
 ) -> Bool {
   match obstacle {
     :no_symbol(symbol) => stroke.key == :symbol(symbol) and every row in layout.rows {
-      every column in 0..4 { row.symbols[column] != symbol }
+      every column in 0..4 { row.cells[column]?.symbol != symbol }
     }
     :no_position(name) => stroke.key == :position(name)
       and every row in layout.rows { not row.name.equals_no_case_ascii(name) }
@@ -256,7 +265,7 @@ pub spec fn prevents(
     :no_win_key => stroke.modifiers.has(:win) and platform is :mac
     :no_alt_gr_key => stroke.modifiers.has(:alt_gr)
       and platform is :linux
-      and every row in layout.rows { row.symbols[2] is none and row.symbols[3] is none }
+      and every row in layout.rows { row.cells[2] is none and row.cells[3] is none }
     :no_insert_key => stroke.key is :fixed(:named(:insert)) and platform is :mac
   }
 }
