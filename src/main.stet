@@ -3,6 +3,7 @@ import cli
 import io
 import system
 import ./audit
+import ./findings
 import ./keymap
 import ./layout
 import ./press { Platform }
@@ -52,7 +53,9 @@ fn main() -> u8 {
   (some(app), some(keyboard)) = loaded else return bad_input
 
   audits = options.chosen_platforms().map(platform => audit.run(app, platform, keyboard))
-  findings = Report {
+  overrides = findings.overrides(audits)
+  problems = findings.problems(audits)
+  writer = Report {
     file_name: options.keymap.text(),
     keymap: app,
     layout: keyboard,
@@ -60,14 +63,12 @@ fn main() -> u8 {
     label_style: if options.symbols { :symbols } else { :keys },
   }
 
-  overrides = findings.overrides()
-  problems = findings.problems()
   io.with_stdout(add => {
-    add(findings.labels())
+    add(writer.label_table())
     add("\n")
-    for override in overrides { add(findings.describe_override(override)) }
+    for override in overrides { add(writer.describe_override(override)) }
     add(report.override_count(overrides))
-    for problem in problems { add(findings.describe(problem)) }
+    for problem in problems { add(writer.describe_problem(problem)) }
     add(report.summary(problems))
   }) catch e {
     return io.report(lost_output, "shortcuts: the output is incomplete: {e}")

@@ -3,6 +3,7 @@ import printf
 import unicode
 import ./audit { Audit }
 import ./conflict { Conflict }
+import ./findings { Problem }
 import ./keymap { Binding, Keymap, Scope }
 import ./label
 import ./layout { Layout }
@@ -18,10 +19,8 @@ pub data Report {
   label_style: label.Style,
 }
 
-pub type Problem = conflict(Conflict) | unreachable(binding: Int, Obstacle)
-
 // Returns a table with a row for each binding, and a column for each platform.
-pub fn Report.labels(self) -> Text {
+pub fn Report.label_table(self) -> Text {
   var heading: List<Text> = ["Action", "Screens"]
   for audit in @audits { heading.push(audit.platform.title) }
 
@@ -43,85 +42,8 @@ fn Report.label_in(self, audit: Audit, binding: Int) -> Text {
   }
 }
 
-// Lists each override once, however many platforms have it, in the order of the winners.
-pub fn Report.overrides(self) -> List<Override> {
-  claim every override: Override {
-    result.has(override) == any audit in @audits { audit.overrides.has(override) }
-  }
-
-  claim every i in 0..result.size {
-    every j in 0..i { result[i] != result[j] }
-  }
-
-  var overrides = Set<Override>()
-  for done, audit in @audits {
-    invariant every override: Override {
-      overrides.has(override) == any earlier in @audits[..done] { earlier.overrides.has(override) }
-    }
-
-    overrides.add_all(audit.overrides)
-  }
-
-  overrides.into_list().sorted_by(it => (it.winner, it.loser))
-}
-
-// Lists each problem once, however many platforms have it, in the keymap's order.
-pub fn Report.problems(self) -> List<Problem> {
-  claim every problem: Problem {
-    result.has(problem) == any audit in @audits { is_found_by(problem, audit) }
-  }
-
-  claim every i in 0..result.size {
-    every j in 0..i { result[i] != result[j] }
-  }
-
-  var problems = Set<Problem>()
-  for done, audit in @audits {
-    invariant every problem: Problem {
-      problems.has(problem) == any earlier in @audits[..done] { is_found_by(problem, earlier) }
-    }
-
-    add_problems(edit problems, audit)
-  }
-
-  problems.into_list().sorted_by(problem => match problem {
-    :conflict(conflict) => (conflict.first, conflict.second)
-    :unreachable(binding, _) => (binding, binding)
-  })
-}
-
-fn add_problems(edit problems: Set<Problem>, audit: Audit) {
-  claim every problem: Problem {
-    problems.has(problem) == ((old problems).has(problem) or is_found_by(problem, audit))
-  }
-
-  for conflict in audit.conflicts {
-    invariant every problem: Problem {
-      problems.has(problem)
-        == ((old problems).has(problem)
-          or (problem is :conflict(found) and audit.is_problem(found) and not _rest.has(found)))
-    }
-
-    if audit.is_problem(conflict) { problems.add(:conflict(conflict)) }
-  }
-
-  for at, resolution in audit.resolutions {
-    if resolution is :impossible(obstacle) { problems.add(:unreachable(at, obstacle)) }
-  }
-}
-
-spec fn is_found_by(problem: Problem, audit: Audit) -> Bool {
-  match problem {
-    :conflict(conflict) => audit.conflicts.has(conflict)
-      and not audit.overrides.has(Override { winner: conflict.first, loser: conflict.second })
-      and not audit.overrides.has(Override { winner: conflict.second, loser: conflict.first })
-    :unreachable(binding, obstacle) =>
-      0 <= binding < audit.resolutions.size and audit.resolutions[binding] == :impossible(obstacle)
-  }
-}
-
 // Returns two lines: which bindings have the problem, and then where and why.
-pub fn Report.describe(self, problem: Problem) -> Text {
+pub fn Report.describe_problem(self, problem: Problem) -> Text {
   (headline, detail) = match problem {
     :conflict(conflict) => @describe_conflict(conflict)
     :unreachable(binding, obstacle) => @describe_unreachable(binding, obstacle)
