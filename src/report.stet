@@ -3,13 +3,13 @@ import printf
 import unicode
 import ./audit { Audit }
 import ./conflict { Conflict }
+import ./example
 import ./findings { Problem }
-import ./keymap { Binding, Keymap, Scope }
+import ./keymap { Binding, Keymap }
 import ./label
 import ./layout { Layout }
 import ./override { Override }
 import ./press { Obstacle }
-import ./screens { Screens }
 
 pub data Report {
   file_name: Str,
@@ -63,7 +63,7 @@ pub fn Report.describe_override(self, override: Override) -> Text {
   }
 
   keys = @keys_on_platforms(override.winner, audit => audit.overrides.has(override))
-  two_lines(headline, "{@describe_occasion(winner, loser)}: {keys}")
+  two_lines(headline, "{@describe_example(winner, loser)}: {keys}")
 }
 
 fn two_lines(headline: Str, detail: Str) -> Text {
@@ -79,7 +79,7 @@ fn Report.describe_conflict(self, conflict: Conflict) -> (Text, Text) {
   }
 
   keys = @keys_on_platforms(conflict.first, audit => audit.is_problem(conflict))
-  ("{@introduce(first)} {verb} {mention(second)}", "{@describe_occasion(first, second)}: {keys}")
+  ("{@introduce(first)} {verb} {mention(second)}", "{@describe_example(first, second)}: {keys}")
 }
 
 // Words a binding's keys on some of the platforms, as in "⌘K on Mac; Ctrl+K on Linux".
@@ -93,8 +93,9 @@ fn Report.keys_on_platforms(self, binding: Int, is_included: fn(Audit) -> Bool) 
   platforms_by_label.map((label, platforms) => "{label} on {listed(platforms)}").join("; ")
 }
 
-fn Report.describe_occasion(self, first: Binding, second: Binding) -> Text {
-  match @example(first.scope, second.scope) {
+// Words some screens on which two bindings are both live, as in "in editor".
+fn Report.describe_example(self, first: Binding, second: Binding) -> Text {
+  match example.choose(first.scope, second.scope, @keymap.screens) {
     :every_screen => "on every screen"
     :one_screen(screen) => "in {screen}"
     :two_screens(a, b) => "while {a} and {b} are both active"
@@ -128,62 +129,6 @@ fn Report.introduce(self, binding: Binding) -> Text {
 
 fn mention(binding: Binding) -> Text {
   "\"{binding.action}\" ({binding.written}) at line {binding.line}"
-}
-
-type Occasion = every_screen | one_screen(Text) | two_screens(Text, Text)
-
-// It only names a screen from each list, and bindings on those really are both live then.
-spec fn Occasion.is_among(self, these: [Text], those: [Text], app_screens: Screens) -> Bool {
-  match self {
-    :every_screen => these.has(screens.global) and those.has(screens.global)
-    :one_screen(screen) => (these.has(screen) and those.has(screen))
-      or (these.has(screen) and those.has(screens.global))
-      or (these.has(screens.global) and those.has(screen))
-    :two_screens(a, b) => these.has(a) and those.has(b) and app_screens.can_be_together(a, b)
-  }
-}
-
-// Chooses screens that neither binding lists, if it can, since that shows what a list is missing.
-fn Report.example(self, first: Scope, second: Scope) -> Occasion {
-  claim result.is_among(first.screens, second.screens, @keymap.screens)
-  claim every a in first.screens {
-    every b in second.screens {
-      if @keymap.screens.can_be_together(a, b)
-          and not first.overrides.has(b)
-          and not second.overrides.has(a) {
-        result.is_among(
-          first.screens.filter(screen => not second.overrides.has(screen)),
-          second.screens.filter(screen => not first.overrides.has(screen)),
-          @keymap.screens,
-        )
-      }
-    }
-  }
-
-  if not first.overrides.is_empty() or not second.overrides.is_empty() {
-    these = first.screens.filter(screen => not second.overrides.has(screen))
-    those = second.screens.filter(screen => not first.overrides.has(screen))
-    if @keymap.screens.overlap(these, those) { return @occasion(these, those) }
-  }
-
-  @occasion(first.screens, second.screens)
-}
-
-// Finds one occasion on which both bindings are live, with as few screens as it can.
-fn Report.occasion(self, these: [Text], those: [Text]) -> Occasion {
-  claim result.is_among(these, those, @keymap.screens)
-
-  if these.has(screens.global) and those.has(screens.global) { return :every_screen }
-  if these.has(screens.global) { return :one_screen(those[0]) }
-  if those.has(screens.global) { return :one_screen(these[0]) }
-  if these.first_where(screen => those.has(screen)) is some(shared) { return :one_screen(shared) }
-  for a in these {
-    if those.first_where(b => @keymap.screens.can_be_together(a, b)) is some(b) {
-      return :two_screens(a, b)
-    }
-  }
-
-  panic("the screens of a conflict can be active together")
 }
 
 // Joins one or more names, as in "Mac, Windows and Linux".
