@@ -429,11 +429,11 @@ test "any two shortcuts that are joined as alternatives are reported" (
   drawn: [Picks; 8],
   gaps: [Gap; 2],
 ) {
-  joiner = "{gaps[0].text}{each("/", "|")}{gaps[1].text}"
+  separator = "{gaps[0].text}{each("/", "|")}{gaps[1].text}"
   shortcuts = drawn.filter_map(shortcut_of)
   for first in shortcuts {
     for second in shortcuts {
-      mistakes = mistakes_in("Fine = K\nAction = {first}{joiner}{second}")
+      mistakes = mistakes_in("Fine = K\nAction = {first}{separator}{second}")
       expect mistakes is [only] and only.starts_with("2: each alternative needs its own")
     }
   }

@@ -36,7 +36,7 @@ pub type WrittenKey =
 // One press, as it was written.
 pub data Stroke { modifiers: List<Modifier>, key: WrittenKey }
 
-pub type SyntaxError = no_key | unknown_key(Text) | ambiguous_del | lone_separator
+pub type SyntaxError = no_key | unknown_key(Text) | ambiguous_del | lone_sign
 
 pub SyntaxError is Shown {
   fn text(self) -> Text {
@@ -44,7 +44,7 @@ pub SyntaxError is Shown {
       :no_key => "the shortcut is missing a key"
       :unknown_key(word) => "\"{word}\" isn't a key, or modifiers followed by a key"
       :ambiguous_del => "DEL is Backspace in Emacs and Delete elsewhere, so write one of those"
-      :lone_separator => "each alternative needs its own line, and a key that's a sign between two "
+      :lone_sign => "each alternative needs its own line, and a key that's a sign between two "
         + `presses is written by its word, as in "Space Slash S", or with a comma after it, `
         + `as in "Space |, S"`
     }
@@ -81,7 +81,7 @@ table mac_glyph(glyph: Str) -> Modifier? {
 
 table symbol_word(lower_case: Str) -> Char? {
   "plus"              => '+'
-  "minus" or "−"      => '-'  // That's U+2212, which is only a key, and never a separator.
+  "minus" or "−"      => '-'  // That's U+2212, which is only a key, and never a joiner.
   "equal" or "equals" => '='
   "comma"             => ','
   "period"            => '.'
@@ -94,42 +94,59 @@ table symbol_word(lower_case: Str) -> Char? {
 const letters = ascii_set_where(c => c is 'a'..='z' | 'A'..='Z')
 const blanks = ascii_set(" \t")
 
+// Where a press stands in its shortcut. One that's by itself is the last.
+type Order = first | middle | last
+
 // Reads presses that are separated by spaces, or by a comma and spaces.
 pub fn parse(text: Str) -> List<Stroke> {
   claim if succeeds { result.size > 0 }
 
   var strokes = List<Stroke>(), rest = text.trim()
   loop {
-    var modifiers = List<Modifier>()
-    while leading_modifier(rest) is some((modifier, after)) {
-      modifiers.push(modifier)
-      rest = after
-    }
-
-    (word, after_word) = rest.cut_in(blanks)
-    is_last = after_word is none
-
-    // Between two presses, these are likelier to separate or join them than to be keys.
-    is_between = not strokes.is_empty() and not is_last
-    if is_between and modifiers.is_empty() and word is "/" | "|" | "," | "+" | "-" {
-      fail SyntaxError.lone_separator
-    }
-
-    key_name = if is_last or word == "," { word } else { word.trim_suffix(",") }
-    strokes.push(Stroke { modifiers, key: parse_key(key_name) })
-    rest = (after_word else return strokes).trim_start()
+    (modifiers, after_modifiers) = leading_modifiers(rest)
+    (word, more) = after_modifiers.cut_in(blanks)
+    order: Order = if more is none { :last } else if strokes.is_empty() { :first } else { :middle }
+    strokes.push(parse_press(modifiers, word, order))
+    rest = (more else return strokes).trim_start()
   }
 }
 
-// Returns the modifier that the text starts with, and the text after it and its separator.
+// `word` is what follows the modifiers, up to the next blank.
+fn parse_press(take modifiers: List<Modifier>, word: Str, order: Order) -> Stroke {
+  if is_lone_sign(modifiers, word, order) { fail SyntaxError.lone_sign }
+  Stroke { modifiers, key: parse_key(without_trailing_comma(word, order)) }
+}
+
+// By themselves between two presses, these are likelier to be punctuation than keys.
+fn is_lone_sign(modifiers: [Modifier], word: Str, order: Order) -> Bool {
+  order == :middle and modifiers.is_empty() and word is "/" | "|" | "," | "+" | "-"
+}
+
+// A comma can separate a press from the next, as in "K, C", unless it's the key itself.
+fn without_trailing_comma(word: Str, order: Order) -> Str {
+  if order == :last or word == "," { word } else { word.trim_suffix(",") }
+}
+
+// Returns all the modifiers that the text starts with, and the text after them.
+fn leading_modifiers(text: Str) -> (List<Modifier>, Str) {
+  var modifiers = List<Modifier>(), rest = text
+  while leading_modifier(rest) is some((modifier, after)) {
+    modifiers.push(modifier)
+    rest = after
+  }
+
+  (modifiers, rest)
+}
+
+// Returns the modifier that the text starts with, and the text after it and its joiner.
 fn leading_modifier(text: Str) -> (Modifier, Str)? {
   if emacs_prefix(text.first_chars(2)) is some(modifier) { return (modifier, text[2..]) }
 
   glyph = text.first_chars(1)
   if mac_glyph(glyph) is some(modifier) {
-    // A glyph needs no separator, so the + is a separator in ⌘+K, and the key in ⌘+.
+    // A glyph needs no joiner, so the + is a joiner in ⌘+K, and the key in ⌘+.
     rest = text[glyph.size..]
-    if after_separator(rest) is some(more) and more.get(0) is some(next) and not blanks.has(next) {
+    if after_joiner(rest) is some(more) and more.get(0) is some(next) and not blanks.has(next) {
       return (modifier, more)
     }
 
@@ -138,12 +155,12 @@ fn leading_modifier(text: Str) -> (Modifier, Str)? {
 
   word_size = text.bytes.skip(0, letters)
   modifier = try modifier_word(text[..word_size].lower_ascii())
-  (modifier, try after_separator(text[word_size..]))
+  (modifier, try after_joiner(text[word_size..]))
 }
 
-// A separator may have blanks around it, as in Ctrl + K. A blank that's only after it ends the
-// press, so that's left in the text.
-fn after_separator(text: Str) -> Str? {
+// A joiner is the + or - after a modifier. It may have blanks around it, as in Ctrl + K. A blank
+// that's only after it ends the press, so that's left in the text.
+fn after_joiner(text: Str) -> Str? {
   trimmed = text.trim_start()
   rest = try (trimmed.strip_prefix("+") else trimmed.strip_prefix("-"))
   if trimmed.size < text.size { rest.trim_start() } else { rest }

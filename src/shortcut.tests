@@ -43,7 +43,7 @@ test "Emacs's S is Shift, its s is Super, and its M is Alt" {
   expect parse("Meta+S") == [stroke([:super], 's')]
 }
 
-test "a separator can be the key" {
+test "a joiner can be the key" {
   prefix = each("Cmd+", "Cmd-", "Cmd + ", "⌘")
   key = each('+', '-', ',', '[', '<')
   expect parse("{prefix}{key}") == [stroke([:cmd], key)]

@@ -11,7 +11,7 @@ const equals_in_heading = "a line that starts with [ is a heading, and can't hav
 const equals_in_list = "a list of screens can't have an = in it"
 const lone_equals = "a name can't have an = in it, and the = key can be written Equal"
 
-const lone_separator = "each alternative needs its own line, and a key that's a sign between two "
+const lone_sign = "each alternative needs its own line, and a key that's a sign between two "
   + `presses is written by its word, as in "Space Slash S", or with a comma after it, `
   + `as in "Space |, S"`
 
@@ -125,13 +125,13 @@ test "a line that breaks several rules gets the first one's message" {
 
 test "alternatives aren't read as a sequence" {
   keymap = "Redo = Ctrl+Y / Ctrl+Shift+Z\nZen = Ctrl+Shift+Z\n"
-  expect answer(keymap) == mistakes(["app:1: {lone_separator}"])
+  expect answer(keymap) == mistakes(["app:1: {lone_sign}"])
 }
 
 test "a sign that separates or joins two presses isn't read as a third" {
   written = each("Ctrl+K , Ctrl+C", "Ctrl + K + C", "C - x", "F1\t|\tF2", "K, / S")
   keymap = "Comment = Ctrl+K Ctrl+C\nCopy path = {written}\n"
-  expect answer(keymap) == mistakes(["app:2: {lone_separator}"])
+  expect answer(keymap) == mistakes(["app:2: {lone_sign}"])
 }
 
 test "such a sign is a key if it's first or last, or has a modifier or a comma" {
