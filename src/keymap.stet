@@ -2,7 +2,7 @@
 import ./press { Platform }
 import ./screens { Screens }
 import ./shortcut { Stroke }
-import ./source { Invalid, Line, Mistake }
+import ./source { Invalid, Line, Mistake, blanks }
 
 // Where the bindings under one heading apply, and the screens whose keys they're meant to take.
 // That list can be long, so the bindings share it.
@@ -321,8 +321,6 @@ fn Reader.screens_in(self, list: Str) -> List<Text> {
 
   names
 }
-
-const blanks = ascii_set(" \t")
 
 fn has_lone(sign: u8, text: [u8]) -> Bool {
   claim result == stands_alone(sign, text)

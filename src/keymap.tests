@@ -1,7 +1,4 @@
-fn mistakes_in(text: Str) -> List<Text> {
-  _ = parse(text) catch e { return e.mistakes.map(it => "{it.line}: {it.message}") }
-  []
-}
+import ./source { mistakes_in }
 
 test "a binding gets the screens and platforms of the heading above it" {
   keymap = parse("""
@@ -39,7 +36,7 @@ test "platforms are separated by commas or blanks" {
 }
 
 test "a second on isn't a platform" {
-  expect mistakes_in("[global] on mac on")
+  expect mistakes_in("[global] on mac on", parse)
     == [`1: "on" isn't a platform: write mac, windows or linux`]
 }
 
@@ -48,13 +45,13 @@ test "a heading ends with nothing, or with on and then only platforms" {
   ending = [each(words), each(words), each(words), each(words)].filter(word => not word.is_empty())
   is_right = ending.is_empty()
     or (ending is ["on", _, ..] and ending[1..].all(word => word is "mac" | "linux"))
-  expect mistakes_in("[global] {ending.join(" ")}").is_empty() == is_right
+  expect mistakes_in("[global] {ending.join(" ")}", parse).is_empty() == is_right
 }
 
 test "names are case-sensitive, and empty or repeated ones are dropped" {
   keymap = parse("screens: , to do, To do\n[to do, , To do, to  do,]\nAdd = A")
   expect keymap.bindings[0].scope.screens == ["to do", "To do"]
-  expect mistakes_in("screens: to do\n[Global]\n[ , ]\ntogether: to do, to\tdo") == [
+  expect mistakes_in("screens: to do\n[Global]\n[ , ]\ntogether: to do, to\tdo", parse) == [
     `2: "Global" isn't in a "screens:" line above`,
     `3: the heading names no screen`,
     `4: "together:" needs at least two screens`,
@@ -84,7 +81,7 @@ test "every mistake is reported with its line" {
     Save = M-DEL
     Save Ctrl+S
     """
-  expect mistakes_in(text) == [
+  expect mistakes_in(text, parse) == [
     `2: "edtor" isn't in a "screens:" line above`,
     `3: the heading has no ]`,
     `4: the heading names no screen`,
@@ -114,7 +111,7 @@ test "a line that only resembles a known form is a mistake" {
     "Save: K",
     "; note",
   )
-  expect mistakes_in("screens: editor, a, b\n{line}\nSave = K")
+  expect mistakes_in("screens: editor, a, b\n{line}\nSave = K", parse)
     == [`2: expected "ACTION = SHORTCUT", "[SCREEN]", "screens:", "together:" or "overrides:"`]
 }
 
@@ -156,7 +153,7 @@ test "an overrides: line is a list of screens that were declared above" {
     screens: editor
     together: editor, find
     """
-  expect mistakes_in(text).map(mistake => "{mistake.cut(',').0}") == [
+  expect mistakes_in(text, parse).map(mistake => "{mistake.cut(',').0}") == [
     `3: "overrides:" names no screen`,
     `4: "overrides:" names no screen`,
     `5: "editor" isn't in a "screens:" line above`,
@@ -184,7 +181,7 @@ test "an overrides: line has to suit its heading, and the mistakes stay in order
     together: list, editor
     together: editor, settings
     """
-  expect mistakes_in(text) == [
+  expect mistakes_in(text, parse) == [
     "2: {needs_heading}",
     "4: {needs_heading}",
     `6: "list" is one of this heading's own screens`,
@@ -210,12 +207,12 @@ test "below a heading with a mistake, an overrides: line is only checked by itse
     overrides: find
     overrides: list
     """
-  expect mistakes_in(text).map(mistake => "{mistake.cut(':').0}")
+  expect mistakes_in(text, parse).map(mistake => "{mistake.cut(':').0}")
     == ["3", "6", "7", "8", "10", "11"]
 }
 
 test "a together: line with a mistake doesn't let a screen be overridden" {
-  expect mistakes_in("screens: a, b\n[a]\noverrides: b\ntogether: a, b, c") == [
+  expect mistakes_in("screens: a, b\n[a]\noverrides: b\ntogether: a, b, c", parse) == [
     `3: "b" can't be active with any of this heading's screens`,
     `4: "c" isn't in a "screens:" line above`,
   ]
@@ -259,7 +256,8 @@ test "just the wrong lines are reported, wherever they are" (samples: List<Sampl
   }
 
   text = samples.map(sample => sample.text).join(each("\n", "\r\n", "\r"))
-  expect mistakes_in(text).map(mistake => "{mistake.cut(':').0}") == wrong.map(line => "{line}")
+  expect mistakes_in(text, parse).map(mistake => "{mistake.cut(':').0}")
+    == wrong.map(line => "{line}")
 }
 
 type Word = message | list | global
@@ -298,7 +296,7 @@ test "a name is accepted if it was declared whole, and only then" (
     expect keymap.screens.can_be_together(name, "other")
   } else {
     message = "\"{name}\" isn't in a \"screens:\" line above"
-    expect mistakes_in(text) == ["2: {message}", "3: {message}"]
+    expect mistakes_in(text, parse) == ["2: {message}", "3: {message}"]
   }
 }
 
@@ -308,7 +306,7 @@ test "a name can have any ASCII symbol but a comma, an = or a # that stands alon
   name = each("{character}", "{character}a b", "a {character} b", "a b{character}")
   text = "screens: {name}, find me\ntogether: {name}, find me\n[{name}] on mac\nOpen = K"
   if name == "a # b" {
-    expect mistakes_in(text).map(mistake => "{mistake.cut(',').0}")
+    expect mistakes_in(text, parse).map(mistake => "{mistake.cut(',').0}")
       == [1, 2, 3].map(line => "{line}: a comment takes a whole line")
     return
   }
@@ -343,7 +341,8 @@ test "a line with a remark is reported, whatever the words are" (
   if words.is_blank() { return }
   for sample in Sample.all {
     if sample is :blank | :comment { continue }
-    mistakes = mistakes_in("screens: find\n{sample.text}{gaps[0].text}#{gaps[1].text}{words}")
+    mistakes =
+      mistakes_in("screens: find\n{sample.text}{gaps[0].text}#{gaps[1].text}{words}", parse)
     expect mistakes is [only] and only.starts_with("2: a comment takes a whole line")
   }
 }
@@ -405,7 +404,8 @@ test "a sequence gets its own presses, unless one in the middle looks like a sep
   start = steps.map(it => "{it.spelling.text}{if it.has_comma { "," } else { "" }}{it.gap.text}")
   text = "Fine = K\nAction = {start.join("")}{last.text}"
   if steps.size > 1 and steps[1..].any(it => it.spelling.is_separator and not it.has_comma) {
-    expect mistakes_in(text) is [only] and only.starts_with("2: each alternative needs its own")
+    expect mistakes_in(text, parse) is [only]
+      and only.starts_with("2: each alternative needs its own")
   } else {
     spellings = steps.map(it => it.spelling) + [last]
     expect parse(text).bindings[1].strokes == spellings.flat_map(it => shortcut.parse(it.text))
@@ -433,10 +433,10 @@ test "any two shortcuts that are joined as alternatives are reported" (
   shortcuts = drawn.filter_map(shortcut_of)
   for first in shortcuts {
     for second in shortcuts {
-      mistakes = mistakes_in("Fine = K\nAction = {first}{separator}{second}")
+      mistakes = mistakes_in("Fine = K\nAction = {first}{separator}{second}", parse)
       expect mistakes is [only] and only.starts_with("2: each alternative needs its own")
     }
   }
 }
 
-test "any text is read or refused" (text: Text) { _ = mistakes_in(text) }
+test "any text is read or refused" (text: Text) { _ = mistakes_in(text, parse) }

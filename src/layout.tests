@@ -1,13 +1,9 @@
 import ./samples
+import ./source { mistakes_in }
 
 fn Layout.way_to_type(self, symbol: Char) -> Text {
   place = @find_symbol(symbol) else return "no way"
   "{@rows[place.row].name} {place.level.name}"
-}
-
-fn mistakes_in(text: Str) -> List<Text> {
-  _ = parse(text) catch e { return e.mistakes.map(it => "{it.line}: {it.message}") }
-  []
 }
 
 test "a symbol is found at its key and level" {
@@ -53,14 +49,14 @@ test "a key is found by its name in any case, even if it types nothing" {
 }
 
 test "every mistake is reported with its line" {
-  expect mistakes_in("KeyQ q Q\nkeyq a\n; :\nSpace _\nKeyW w W a b c\nKeyE ee") == [
+  expect mistakes_in("KeyQ q Q\nkeyq a\n; :\nSpace _\nKeyW w W a b c\nKeyE ee", parse) == [
     "2: keyq already has a row",
     "3: a row starts with its key's name, such as KeyQ, and not \";\"",
     "4: Space is the same on every layout, so leave it out",
     "5: a key has at most 4 symbols: plain, Shift, AltGr and Shift+AltGr",
     "6: \"ee\" isn't one visible character, or \"none\"",
   ]
-  expect mistakes_in("# nothing") == ["1: the layout has no keys"]
+  expect mistakes_in("# nothing", parse) == ["1: the layout has no keys"]
 }
 
 table Cells  | text: Str            | is_wrong: Bool {
@@ -80,7 +76,7 @@ test "just the wrong rows are reported, wherever they are" (rows: Rows) {
     if cells.is_wrong { wrong.push("{2 * at + 2}") }
   }
 
-  expect mistakes_in(text).map(mistake => "{mistake.cut(':').0}") == wrong
+  expect mistakes_in(text, parse).map(mistake => "{mistake.cut(':').0}") == wrong
 }
 
-test "any text is read or refused" (text: Text) { _ = mistakes_in(text) }
+test "any text is read or refused" (text: Text) { _ = mistakes_in(text, parse) }

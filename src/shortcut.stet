@@ -1,6 +1,7 @@
 // Reads a shortcut in any of the usual notations. The result says what was written, and doesn't yet
 // depend on a platform or a layout.
 import unicode
+import ./source { blanks }
 
 // `mod` is Cmd on a Mac and Ctrl elsewhere. `super` is the key that a Mac calls Cmd and a PC calls
 // Win, while `cmd` and `win` only mean it on a keyboard that has a key of that name.
@@ -92,7 +93,6 @@ table symbol_word(lower_case: Str) -> Char? {
 }
 
 const letters = ascii_set_where(c => c is 'a'..='z' | 'A'..='Z')
-const blanks = ascii_set(" \t")
 
 // Where a press stands in its shortcut. One that's by itself is the last.
 type Order = first | middle | last

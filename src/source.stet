@@ -1,5 +1,7 @@
 // What the two input formats share: lines, comments, and mistakes that name their line.
 
+pub const blanks = ascii_set(" \t")
+
 pub data Line { number: Int, text: Str }
 pub data Mistake { line: Int, message: Text }
 
