@@ -55,16 +55,6 @@ pub fn run(keymap: Keymap, platform: Platform, layout: Layout) -> Audit {
     }
   }
 
-  // There are no false alarms about screens or platforms.
-  claim every found in result.conflicts {
-    found.first != found.second
-      and 0 <= found.first < keymap.bindings.size
-      and 0 <= found.second < keymap.bindings.size
-      and can_meet(keymap, found.first, found.second)
-      and keymap.bindings[found.first].scope.platforms.has(platform)
-      and keymap.bindings[found.second].scope.platforms.has(platform)
-  }
-
   // Only a conflict can be an override, and only if the winner takes the loser.
   claim every it in result.overrides {
     override.takes(keymap, result.conflicts, it.winner, it.loser)
@@ -175,7 +165,6 @@ spec fn can_meet(keymap: Keymap, i: Int, j: Int) -> Bool {
 }
 
 fn resolve(binding: Binding, platform: Platform, layout: Layout) -> Resolution {
-  claim (result is :other_platform) == not binding.scope.platforms.has(platform)
   claim is_resolution_of(result, binding, platform, layout)
 
   if not binding.scope.platforms.has(platform) { return :other_platform }

@@ -18,7 +18,7 @@ pub data Layout { rows: List<Row> }
 pub data Place { row: Size, level: Level }
 
 pub fn Row.cell_at(self, level: Level) -> Cell? { @cells[Int(level)] }
-pub fn Row.symbol_at(self, level: Level) -> Char? { @cell_at(level)?.symbol }
+fn Row.symbol_at(self, level: Level) -> Char? { @cell_at(level)?.symbol }
 pub fn Row.has_legend(self, legend: Char) -> Bool { @cells.any(cell => cell?.legend == legend) }
 fn Row.is_on_pad(self) -> Bool { @name.bytes.starts_with_no_case_ascii("Numpad") }
 

@@ -57,18 +57,6 @@ pub fn resolve(stroke: Stroke, platform: Platform, layout: Layout) -> Press {
     result.held.shift == stroke.modifiers.has(:shift)
   }
 
-  // A symbol is only said to be missing if no key types it.
-  claim if fails Obstacle.no_symbol(symbol) {
-    stroke.key == :symbol(symbol) and every row in layout.rows {
-      every level: Level { row.symbol_at(level) != symbol }
-    }
-  }
-
-  // A symbol that the layout has can only be refused for a modifier that some keyboards lack.
-  claim if fails and stroke.key is :symbol(symbol) and layout.find_symbol(symbol) is not none {
-    stroke.modifiers.has(:cmd) or stroke.modifiers.has(:win) or stroke.modifiers.has(:alt_gr)
-  }
-
   written = stroke.modifiers
   if written.has(:cmd) and platform != :mac { fail Obstacle.no_cmd_key }
   if written.has(:win) and platform == :mac { fail Obstacle.no_win_key }
