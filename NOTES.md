@@ -21,8 +21,6 @@
 
 ### Reading the files
 - A line in either file ends with LF, CR LF or a CR by itself. Unicode's other line separators don't end one.
-- A comment is a line that starts with `#`, after any blanks, so `#general = Mod+1` is skipped. `// Old = a` is a binding, and so is `# Old = a` after a byte-order mark in the middle of a file.
-- Any run of blanks separates a layout's cells, so two tabs don't leave a column empty.
 - The names of keys and platforms in the files aren't case-sensitive.
 - A heading's list of screens ends at its last `]`, so a name may have brackets. A no-break space is part of a word.
 - Empty and repeated names in a list are dropped.
@@ -34,14 +32,11 @@
 - A shortcut with several mistakes gets the message of the leftmost.
 
 ### Shortcuts and keys
-- A capital letter doesn't mean Shift. `Ctrl+K` and `Ctrl+k` are the same, and so are `G` and `g`.
-- `A-`, `C-`, `M-` and `S-` are modifiers even after a modifier's word. So `Ctrl+A-Z` is Ctrl+Alt+Z, and `Ctrl-C-V` is Ctrl+V.
-- The `+` or `-` after a modifier's word or glyph may have blanks around it, as in `⌘ + K`. A blank that's only after it ends the press, so `Ctrl+ K` is missing a key, and `⌘+ K` is ⌘ with Plus, and then K. A comma after it is the key, so `⌘-, K` starts with ⌘ and Comma.
+- The `+` or `-` after a modifier's word or glyph may have blanks around it, as in `⌘ + K`. A blank that's only after it ends the press, so `Ctrl+ K` is missing a key, and `⌘+ K` is ⌘ with Plus, and then K.
 - `DEL` in capitals is refused, with or without brackets, since it's Backspace in Emacs and Delete elsewhere. `Del` is Delete.
 - A modifier counts once, with no warning, however many times it's written or needed by the symbol. So `Shift+/` is the same as `/` on a German layout. On Windows, so are `Ctrl+@` and `@`, and `Mod+Ctrl+F` is Ctrl+F.
 - `I` and `İ` mean the `i` key on every layout, even a Turkish one, whose key marked I types `ı`. Write `ı` for that one.
 - A Latin letter is unreachable on a layout without it, such as Russian. Bind the position, as in `Ctrl+[KeyC]`.
-- A binding that says `Cmd` can't be reached on Windows or Linux, nor one that says `Win` on a Mac.
 - A Mac has no Insert key. On Linux, a layout with no AltGr symbols has no AltGr key.
 - One layout serves every platform in a run. Apple's non-US layouts put some symbols elsewhere, so audit those with their own table and `--platform mac`.
 
@@ -50,7 +45,6 @@
 - For `--symbols`, a letter is whatever Unicode calls one, in any script. So `µ` and `º` are letters, and a vowel sign or an accent by itself isn't.
 
 ### Problems and overrides
-- Only an `overrides:` line gives a screen priority. Without one, a screen's binding clashes with a global one.
 - Two bindings with the same name and the same keys clash, since two screens can each have a "Close" that does something different.
 - A sequence that's hidden is reported as hidden, and not also as unreachable. A binding that has no keys conflicts with nothing.
 - A keymap with no bindings has no problems.
@@ -59,4 +53,3 @@
 - Platforms that have the same label are named together. So with `--symbols`, `⇧8 on Mac; Shift+8 on Windows and Linux` becomes `* on Mac, Windows and Linux`.
 - Problems are in the order of their first binding's line, and overrides in that of the winner's, and then both go by the other's line. The count of each list has commas from 1,000 up.
 - A screen's name is printed with one space between its words, in the table, in problems and in mistakes.
-- In a problem or an override, a tab or a right-to-left mark that's quoted from the keymap is printed as `�`.
